@@ -1,0 +1,20 @@
+// Lets a test write a square the way that a diagram shows it.
+import ./floor { Facing, Spot }
+import ./square { Dancer, Square }
+
+// Reads rows such as "B1^ . G1v / B2> …". The rows are a step apart, and each one is centered.
+pub fn drawn(picture: Str) -> Square {
+  var spots = [Spot(0, 0, :north); 8]
+  rows = picture.split('/').list()
+  for row_index, row in rows {
+    cells = row.words().list()
+    for index, cell in cells {
+      if cell == "." { continue }
+      dancer = Dancer.all.first_where(one => cell.starts_with(one.label)) else panic("no dancer")
+      facing = Facing.all.first_where(one => cell.ends_with(one.arrow)) else panic("no arrow")
+      spots[Int(dancer)] = Spot(2 * index + 1 - cells.size, rows.size - 1 - 2 * row_index, facing)
+    }
+  }
+
+  Square.of(spots) else panic("the picture's dancers collide")
+}
