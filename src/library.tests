@@ -1,0 +1,62 @@
+import ./arrangement { Role }
+import ./floor { Spot }
+
+fn arrangements_of(text: Str, name: Str) -> List<Arrangement> {
+  call = read(text).find(name) else panic("the call isn't defined")
+  call.arrangements
+}
+
+// A semicolon stands for a line break.
+fn complaint(text: Str) -> Text {
+  _ = read(text.replace(";", "\n")) catch e { return "{e.line}: {e.message}" }
+  "none"
+}
+
+const star_thru = """
+  # The girl goes under the arch.
+  Call Star Thru, Star Through
+    from bv
+         a^
+    to   A> / B>
+    boys a
+    girls b
+  """
+
+test "a call is found by any of its names, in any case" {
+  expect arrangements_of(star_thru, each("Star Thru", " star  THROUGH")) == [
+    Arrangement {
+      line: 3,
+      roles: [
+        Role { start: Spot(0, 1, :south), end: Spot(0, -1, :east), part: :girl },
+        Role { start: Spot(0, -1, :north), end: Spot(0, 1, :east), part: :boy },
+      ],
+      gaps: [],
+    },
+  ]
+  expect read(star_thru).find("Star") is none
+}
+
+test "mirror adds the arrangement with left and right swapped" {
+  both = arrangements_of("call X\nfrom a^ . b>\nto b< av\nmirror", "X")
+  by_hand = arrangements_of("call X\nfrom b< . a^\nto av b>", "X")
+  expect both.size == 2
+  expect both[1].roles.reversed() == by_hand[0].roles
+}
+
+test "each mistake is reported with its line" {
+  expect complaint("from a^") == "1: expected a line that starts with \"call\""
+  expect complaint("call X;to a^") == "2: expected a line that starts with \"from\""
+  expect complaint("call X;call Y") == "1: the call needs a \"from\" picture"
+  expect complaint("{each("call", "call X,")};from a^;to av") == "1: the call needs a name"
+  expect complaint("call X;from a^;to av;call x;from a^;to av") == "4: \"x\" is already defined"
+  expect complaint("call X;from a^")
+    == "2: expected \"to\" and a picture after the \"from\" picture"
+  expect complaint("call X;from a^;b")
+    == "3: expected \"to\" and a picture after the \"from\" picture"
+  expect complaint("call X;from a^;to {each("b^", "a^ b^")}")
+    == "3: \"from\" and \"to\" need the same dancers"
+  expect complaint("call X;from a^;to av;to a^") == "4: didn't expect \"to a^\""
+  expect complaint("call X;from a^;to av;boys") == "4: expected the letters of some dancers"
+  expect complaint("call X;from a^;to av;boys z") == "4: the picture has no dancer called z"
+  expect complaint("call X;from a^;to av;boys a;girls a") == "5: a can't be both a boy and a girl"
+}
