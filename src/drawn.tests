@@ -1,5 +1,6 @@
 // Lets a test write a square the way that a diagram shows it.
 import ./floor { Facing, Spot }
+import ./library { Call }
 import ./square { Dancer, Square }
 
 // Reads rows such as "B1^ . G1v / B2> …". The rows are a step apart, and each one is centered.
@@ -17,4 +18,10 @@ pub fn drawn(picture: Str) -> Square {
   }
 
   Square.of(spots) else panic("the picture's dancers collide")
+}
+
+// Reads the definition of one call, with a semicolon for each line break. It starts on line 2.
+pub fn defined(definition: Str) -> Frozen<Call> {
+  calls = library.read("call X\n{definition.replace(";", "\n")}") catch e { panic("{e.message}") }
+  calls.find("X") else panic("the call isn't defined")
 }

@@ -1,0 +1,67 @@
+// Finds the groups of dancers who stand as one of a call's arrangements does, in any rotation.
+import ./arrangement { Arrangement, Role }
+import ./floor { Point, Spot, Turns }
+import ./library { Call }
+import ./square { Dancer, Square }
+
+pub data Move { dancer: Dancer, to: Spot }
+
+pub data Group {
+  line: Int,          // where the library gives the arrangement
+  moves: List<Move>,  // in the order of `Dancer.all`
+} where moves.size > 0
+
+pub fn Group.dancers(self) -> List<Dancer> { @moves.map(move => move.dancer) }
+
+pub fn Group.has(self, dancer: Dancer) -> Bool { @moves.any(move => move.dancer == dancer) }
+
+// How a picture is laid on the floor.
+data Placement { turns: Turns, middle: Point }
+
+fn Placement.point(self, point: Point) -> Point { point.turned(@turns).plus(@middle) }
+
+fn Placement.spot(self, spot: Spot) -> Spot {
+  Spot { at: @point(spot.at), facing: spot.facing.turned(@turns) }
+}
+
+// Returns the only placement that lays a spot of the picture on this spot of the floor.
+fn placement_onto(in_picture: Spot, on_floor: Spot) -> Placement {
+  turns = in_picture.facing.turns_to(on_floor.facing)
+  Placement { turns, middle: on_floor.at.minus(in_picture.at.turned(turns)) }
+}
+
+fn may_take(dancer: Dancer, role: Role) -> Bool { (role.part else dancer.part) == dancer.part }
+
+fn group_at(square: Square, arrangement: Arrangement, placement: Placement) -> Group? {
+  var moves = List<Move>()
+  for role in arrangement.roles {
+    start = placement.spot(role.start)
+    dancer = try Dancer.all.first_where(dancer => square.spot(dancer) == start)
+    if not may_take(dancer, role) { return none }
+    moves.push(Move { dancer, to: placement.spot(role.end) })
+  }
+
+  for gap in arrangement.gaps {
+    at = placement.point(gap)
+    if Dancer.all.any(dancer => square.spot(dancer).at.overlaps(at)) { return none }
+  }
+
+  moves.sort_by(move => Int(move.dancer))
+  Group { line: arrangement.line, moves }
+}
+
+// The groups may overlap. One that fits again with the same moves, as a symmetric picture does
+// when it's upside down, is listed only once.
+pub fn find(square: Square, call: Call) -> List<Group> {
+  var groups = List<Group>(), seen = Set<List<Move>>()
+  for arrangement in call.arrangements {
+    for spot in square.spots {
+      placement = placement_onto(arrangement.roles[0].start, spot)
+      if group_at(square, arrangement, placement) is some(group) and seen.add(group.moves) {
+        groups.push(group)
+      }
+    }
+  }
+
+  groups
+}
