@@ -1,0 +1,56 @@
+import ./drawn { defined, drawn }
+
+// Moves every group that fits, in each rotation of the square.
+fn expect_move(from: Str, definition: Str, to: Str) {
+  turns = each(0..4)
+  before = drawn(from).turned(turns)
+  expect move(before, groups.find(before, defined(definition))) == drawn(to).turned(turns).spots
+}
+
+// It asks for a boy so that the middle four of facing lines aren't a third group.
+const step_to_a_wave = "from cv dv / a^ b^;to a^ cv b^ dv;boys a"
+
+test "groups that grow toward each other spread out" {
+  expect_move(
+    "G4v B4v G3v B3v / B1^ G1^ B2^ G2^",
+    step_to_a_wave,
+    "B1^ G4v G1^ B4v B2^ G3v G2^ B3v",
+  )
+}
+
+test "space that's left empty closes up" {
+  expect_move(
+    "G4v B4v / B1^ G1^ / G3v B3v / B2^ G2^",
+    step_to_a_wave,
+    "B1^ G4v G1^ B4v / B2^ G3v G2^ B3v",
+  )
+}
+
+test "a group that grows in the middle pushes only those who are in its way" {
+  expect_move(
+    "B4v G4v / G1^ B3v G3^ B1v / G2^ B2^",
+    "from a^ bv c^ dv;to bv dv / a^ c^",
+    "B4v G4v / B3v B1v / G1^ G3^ / G2^ B2^",
+  )
+  expect_move(
+    "B4v G4v / B3v B1v / G1^ G3^ / G2^ B2^",
+    step_to_a_wave,
+    "B4v G4v / G1^ B3v G3^ B1v / G2^ B2^",
+  )
+}
+
+test "dancers who stand still stay level with the group beside them" {
+  expect_move(
+    "B1> B2> / G1< G2< / G4> G3> / B4< B3<",
+    "from a< / b>;to av b^;girls a b",
+    "B1> . B2> / G1v G4^ G2v G3^ / B4< . B3<",
+  )
+}
+
+test "a formation with dancers on half steps keeps its shape" {
+  expect_move(
+    "B1> . B2> / G1^ G2v G4^ G3v / B4< . B3<",
+    "from a^;to av",
+    "B1< . B2< / G1v G2^ G4v G3^ / B4> . B3>",
+  )
+}
