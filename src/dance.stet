@@ -1,0 +1,76 @@
+// Dances one call.
+import ./breathing
+import ./groups { Group }
+import ./library { Call }
+import ./square { Dancer, Square }
+
+// Groups that share no dancer, and between them take in everyone who has to dance.
+pub type Way = List<Group>
+
+// Why a call can't be danced.
+pub type Refusal =
+  | no_group(List<Dancer>)  // these dancers are in no group that fits
+  | no_split                // each dancer is in some group, but they can't all be in one at once
+  | collision(List<Dancer>)
+  | ambiguous(Way, Way)
+
+pub type Outcome = danced(Square) | refused(Refusal)
+
+// A search for the ways to dance a call. It ends at the first two that conflict.
+type Search {
+  chosen: Way = [],
+  first: (Way, square.Spots)? = none,
+  rival: Way? = none,
+  // Sets of dancers, a bit for each, whose groups leave no way to take in the rest.
+  dead_ends: Set<Int> = Set(),
+}
+
+fn bit_of(dancer: Dancer) -> Int { 1 << Int(dancer) }
+
+fn bits_of(group: Group) -> Int { group.moves.sum(move => bit_of(move.dancer)) }
+
+fn Search.note_way(edit self, before: Square) {
+  spots = breathing.move(before, @chosen)
+  match @first {
+    none => @first = (@chosen, spots)
+    some((_, first_spots)) => if spots != first_spots { @rival = @chosen }
+  }
+}
+
+// Tries each way of adding to the chosen groups, whose dancers are `taken`. Returns whether there
+// was any.
+fn Search.extend(edit self, before: Square, fitting: [Group], taken: Int) -> Bool {
+  next = Dancer.all.first_where(dancer => (taken & bit_of(dancer)) == 0) else {
+    @note_way(before)
+    return true
+  }
+
+  if @dead_ends.has(taken) { return false }
+
+  var has_way = false
+  for group in fitting {
+    if not group.has(next) or (taken & bits_of(group)) != 0 { continue }
+    @chosen.push(group)
+    if @extend(before, fitting, taken | bits_of(group)) { has_way = true }
+    _ = @chosen.pop()
+    if @rival is not none { break }
+  }
+
+  if not has_way { @dead_ends.add(taken) }
+  has_way
+}
+
+// Ways that group the dancers differently don't conflict if they end alike.
+pub fn perform(before: Square, call: Call) -> Outcome {
+  fitting = groups.find(before, call)
+  left_out = Dancer.all.filter(dancer => not fitting.any(group => group.has(dancer)))
+  if not left_out.is_empty() { return :refused(:no_group(left_out)) }
+
+  var search = Search {}
+  _ = search.extend(before, fitting, 0)
+  (way, spots) = search.first else return :refused(:no_split)
+  if search.rival is some(rival) { return :refused(:ambiguous(way, rival)) }
+
+  after = Square.of(spots) else return :refused(:collision(square.colliding(spots)))
+  :danced(after)
+}

@@ -1,0 +1,43 @@
+import ./drawn { defined, drawn }
+
+const lines = "G4v B4v G3v B3v / B1^ G1^ B2^ G2^"
+const trade = "from a^ b^;to bv av"
+
+fn tried(picture: Str, definition: Str) -> Outcome { perform(drawn(picture), defined(definition)) }
+
+test "groups are chosen so that everyone dances" {
+  expect tried(lines, trade) == :danced(drawn("B4^ G4^ B3^ G3^ / G1v B1v G2v B2v"))
+}
+
+test "a call is impossible if it has nothing for some dancers to do" {
+  expect tried("G4v B4v / G3v B3v / B1^ G1^ / B2^ G2^", "from bv / a^;to a^ / bv")
+    == :refused(:no_group([:boy_2, :girl_2, :boy_4, :girl_4]))
+}
+
+test "a call is impossible if its groups can't all dance at once" {
+  expect tried(lines, "from a^ b^ c^;to cv bv av") == :refused(:no_split)
+}
+
+test "a call is impossible if dancers walk into each other" {
+  expect tried("G3v B3v / B4> . . G2< / G4> . . B2< / B1^ G1^", "from a^;to a^ / . / .")
+    == :refused(:collision(Dancer.all.map(dancer => dancer)))
+}
+
+test "two arrangements that end differently make a call ambiguous" {
+  outcome = tried(lines, "{trade};from bv / a^;to a^ / bv")
+  expect outcome is :refused(:ambiguous(one, other))
+    and one.all(group => group.line == 2)
+    and other.any(group => group.line == 4)
+}
+
+test "so does one picture that fits the same dancers both ways up" {
+  expect tried(lines, "from bv / a^;to av / bv") is :refused(:ambiguous(_, _))
+}
+
+test "ways that end alike don't conflict" {
+  expect tried(lines, "{trade};from a^ b^ c^ d^;to bv av dv cv") == tried(lines, trade)
+}
+
+test "a group that fits, but would strand other dancers, is no conflict" {
+  expect tried(lines, "{trade};from a^ b^ c^;to av bv cv") == tried(lines, trade)
+}
