@@ -9,6 +9,7 @@ pub type Way = List<Group>
 
 // Why a call can't be danced.
 pub type Refusal =
+  | unknown                 // the library has no such call
   | no_group(List<Dancer>)  // these dancers are in no group that fits
   | no_split                // each dancer is in some group, but they can't all be in one at once
   | collision(List<Dancer>)
