@@ -26,3 +26,5 @@ pub fn walk(start: Square, library: Library, calls: [Text]) -> Walk {
   verdict: Verdict = :finished(ending.judge(squares[calls.size]))
   Walk { squares, verdict }
 }
+
+pub fn Walk.is_faultless(self) -> Bool { @verdict is :finished(:resolved) }

@@ -1,0 +1,114 @@
+// These tests run the real main on a simulated machine.
+import server/scenarios { CommandResult, run_command }
+
+const definitions = """
+  call Trade
+    from a^ b^
+    to   bv av
+  call Turn Back
+    from a^
+    to   av
+  call Hinge
+    from a^ bv
+    to   a> / b<
+  call Forward
+    from a^
+    to   a^ / . / .
+  call Muddle
+    from a^ b^
+    to   bv av
+    from a^ b^
+    to   av bv
+  """
+
+fn with_tool(scene: fn()) {
+  files = [
+    ("calls", definitions),
+    ("good", "sequence Twice\nTrade\nTrade"),
+    ("bad", "call X\nfrom a"),
+  ]
+  scenarios.run(main, autostart: false, files: files.map(x => (x.0, x.1.bytes)), scene)
+}
+
+fn expect_report(options: Str, input: Str, exit_code: u8, report: Str) {
+  with_tool(() => {
+    expect run_command("calls {options}", input: input)
+      == CommandResult { exit_code, stdout: "{report}\n" }
+  })
+}
+
+test "a sequence that resolves takes one line" with scenarios {
+  expect_report("good", "", 0, "Twice (line 1): resolves\n1 sequence checked, 0 with problems")
+}
+
+test "a fault comes with a diagram, and later sequences are still checked" with scenarios {
+  expect_report(
+    "",
+    "sequence A\nTrade\nHinge\nNonsense\nsequence B\nTurn Back\nsequence C\nTrade",
+    1,
+    """
+      A (line 1): stops at an impossible call
+        line 3, Hinge: impossible: no starting arrangement fits all eight dancers
+
+                B3^ G3^
+            G4<         B2>
+            B4<         G2>
+                G1v B1v
+
+      B (line 5): doesn't resolve
+        at the end, the girl is on her partner's left in couples 1, 2, 3, 4
+
+                G3^ B3^
+            B4<         G2>
+            G4<         B2>
+                B1v G1v
+
+      C (line 7): resolves
+      3 sequences checked, 2 with problems
+      """,
+  )
+}
+
+test "--steps draws each call that's danced" with scenarios {
+  expect_report("- --steps", "sequence\nTrade", 0, """
+    Sequence 1 (line 1): resolves
+      after line 2, Trade:
+
+              B3^ G3^
+          G4<         B2>
+          B4<         G2>
+              G1v B1v
+
+    1 sequence checked, 0 with problems
+    """)
+}
+
+test "each way of stopping has its own words" with scenarios {
+  (call, words) = each(
+    (
+      "Forward",
+      "impossible call\n  line 2, Forward: impossible: all eight dancers would collide\n",
+    ),
+    ("Hi\u{1b}nge", "unknown call\n  line 2, Hi\u{fffd}nge: not in the library\n"),
+    ("Muddle", "ambiguous call\n  line 2, Muddle: ambiguous: it fits in conflicting ways\n"),
+    ("Muddle", "\n    either B1+G1 (library line 14), B2+G2 (library line 14), "),
+    ("Muddle", "B3+G3 (library line 14), B4+G4 (library line 16)\n\n"),
+  )
+  with_tool(() => {
+    result = run_command("calls", input: "sequence\n{call}")
+    expect result.exit_code == 1 and result.stdout.contains(words)
+  })
+}
+
+test "a file that can't be read or understood gives 2, and no report" with scenarios {
+  (arguments, message) = each(
+    ("nowhere good", "nowhere: no such file or folder"),
+    ("calls bad", "bad, line 1: expected a line that starts with \"sequence\""),
+    ("good good", "good, line 1: expected a line that starts with \"call\""),
+    ("calls", "standard input, line 1: there are no sequences"),
+  )
+  with_tool(() => {
+    expect run_command(arguments)
+      == CommandResult { exit_code: 2, stderr: "squarecheck: {message}\n" }
+  })
+}

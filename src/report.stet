@@ -1,0 +1,100 @@
+// Words what a walk found, for the caller.
+import printf
+import ./dance { Refusal, Way }
+import ./diagram
+import ./ending { Couple, Ending }
+import ./sequences { Sequence }
+import ./square { Dancer, Square }
+import ./walk { Verdict, Walk }
+
+fn labels(dancers: [Dancer]) -> Text {
+  if dancers.size == 8 {
+    "all eight dancers"
+  } else {
+    dancers.map(dancer => dancer.label).join(", ")
+  }
+}
+
+fn numbered(couples: [Couple]) -> Text {
+  noun = if couples.size == 1 { "couple" } else { "couples" }
+  "{noun} {couples.map(couple => "{couple}").join(", ")}"
+}
+
+fn way_text(way: Way) -> Text {
+  way
+    .map(
+      group => "{group.dancers().map(dancer => dancer.label).join("+")} (library line {group.line})"
+    )
+    .join(", ")
+}
+
+fn refusal_text(refusal: Refusal) -> Text {
+  match refusal {
+    :unknown => "not in the library"
+    :no_group(dancers) => "impossible: no starting arrangement fits {labels(dancers)}"
+    :no_split => "impossible: the groups that fit can't all dance at once"
+    :collision(dancers) => "impossible: {labels(dancers)} would collide"
+    :ambiguous(one, other) => "ambiguous: it fits in conflicting ways\n    either {way_text(one)}\n    or     {way_text(other)}"
+  }
+}
+
+// Returns none for a sequence that resolves.
+fn ending_fault(ending: Ending) -> Text? {
+  match ending {
+    :resolved => none
+    :apart(couples) => "partners are apart in {numbered(couples)}"
+    :half_sashayed(couples) => "the girl is on her partner's left in {numbered(couples)}"
+    :out_of_order => "partners are together, but the couples are out of order"
+  }
+}
+
+table headline(verdict: Verdict) -> Str {
+  :finished(:resolved)       => "resolves"
+  :finished(_)               => "doesn't resolve"
+  :stopped(:unknown)         => "stops at an unknown call"
+  :stopped(:ambiguous(_, _)) => "stops at an ambiguous call"
+  :stopped(_)                => "stops at an impossible call"
+}
+
+fn add_diagram(edit out: Text, square: Square) {
+  out.add("\n")
+  for line in diagram.draw(square) {
+    out.add(if line.is_empty() { "\n" } else { "      {line}\n" })
+  }
+
+  out.add("\n")
+}
+
+fn call_label(sequence: Sequence, index: Int) -> Text {
+  "line {sequence.call_lines[index]}, {printf.replace_control_chars(sequence.calls[index])}"
+}
+
+// A fault in a call comes with the formation that the call started from.
+pub fn of_sequence(sequence: Sequence, walk: Walk, shows_steps: Bool) -> Text {
+  title = printf.replace_control_chars(sequence.title)
+  var out = "{title} (line {sequence.line}): {headline(walk.verdict)}\n"
+  danced = walk.squares.size - 1
+  for index in 0..danced {
+    if shows_steps {
+      out.add("  after {call_label(sequence, index)}:\n")
+      add_diagram(edit out, walk.squares[index + 1])
+    }
+  }
+
+  match walk.verdict {
+    :stopped(refusal) => {
+      out.add("  {call_label(sequence, danced)}: {refusal_text(refusal)}\n")
+      add_diagram(edit out, walk.squares[danced])
+    }
+    :finished(ending) => if ending_fault(ending) is some(fault) {
+      out.add("  at the end, {fault}\n")
+      add_diagram(edit out, walk.squares[danced])
+    }
+  }
+
+  out
+}
+
+pub fn summary(checked: Int, faulty: Int) -> Text {
+  "{checked.with_noun("sequence", "sequences")} checked, {faulty} with problems\n"
+}
