@@ -1,5 +1,6 @@
 // One way to start a call, and where it takes each dancer.
 import ./floor { Facing, Point, Spot }
+import ./hands { Hands }
 import ./picture { Picture }
 import ./source { Line, Mistake, Section }
 import ./square { Part }
@@ -9,6 +10,7 @@ pub data Role {
   start: Spot,
   end: Spot,
   part: Part? = none,  // none if either a boy or a girl will do
+  hands: Hands = Hands {},
 }
 
 pub data Arrangement { line: Int, roles: List<Role>, gaps: List<Point> } where roles.size > 0
@@ -25,6 +27,7 @@ fn Arrangement.mirrored(self) -> Arrangement {
     ..role,
     start: mirrored_spot(role.start),
     end: mirrored_spot(role.end),
+    hands: role.hands.mirrored(),
   })
 
   Arrangement { line: @line, roles, gaps: @gaps.map(mirrored_point) }
@@ -85,6 +88,27 @@ fn set_part(edit roles: Map<Text, Role>, part: Part, line: Line) {
   }
 }
 
+// Reads a line such as "hands right then left for a b". Without "for", it's about every dancer.
+// `given` has the letters that earlier lines were about.
+fn set_hands(edit roles: Map<Text, Role>, edit given: Set<Text>, line: Line) {
+  words = line.rest()
+  for_at = words.find_where(word => word == "for") else words.size
+  used = hands.read(words[..for_at]) else fail Mistake {
+    line: line.number,
+    message: "expected left, right or none, or several of those with \"then\" between",
+  }
+
+  letters: List<Text> = if for_at < words.size { copy words[for_at + 1..] } else { roles.keys() }
+  check_letters(letters, roles, line.number)
+  for letter in letters {
+    if not given.add(letter) {
+      fail Mistake { line: line.number, message: "{letter} has already been given hands" }
+    }
+
+    roles[letter].hands = used
+  }
+}
+
 // Reads a section that starts with "from". Returns its arrangement, and the mirror image if the
 // section asks for that.
 pub fn read(section: Section) -> List<Arrangement> {
@@ -96,11 +120,12 @@ pub fn read(section: Section) -> List<Arrangement> {
     fail Mistake { line, message: "expected \"to\" and a picture after the \"from\" picture" }
   }
 
-  var roles = roles_of(start, lines[1]), is_mirrored = false
+  var roles = roles_of(start, lines[1]), with_hands = Set<Text>(), is_mirrored = false
   for line in lines[2..] {
     match line.words {
       ["boys", ..] => set_part(edit roles, :boy, line)
       ["girls", ..] => set_part(edit roles, :girl, line)
+      ["hand" | "hands", ..] => set_hands(edit roles, edit with_hands, line)
       ["mirror"] => is_mirrored = true
       else => fail Mistake {
         line: line.number,

@@ -1,8 +1,9 @@
 // Dances one call.
 import ./breathing
 import ./groups { Group }
+import ./hands { Hands }
 import ./library { Call }
-import ./square { Dancer, Square }
+import ./square { Dancer, Spots, Square }
 
 // Groups that share no dancer, and between them take in everyone who has to dance.
 pub type Way = List<Group>
@@ -15,12 +16,27 @@ pub type Refusal =
   | collision(List<Dancer>)
   | ambiguous(Way, Way)
 
-pub type Outcome = danced(Square) | refused(Refusal)
+// A call that has been danced. The hands are in the order of `Dancer.all`.
+pub data Step { after: Square, hands: [Hands; 8] }
+
+pub type Outcome = danced(Step) | refused(Refusal)
+
+// What comes of one way. Two ways conflict if they differ in this, however they group the dancers.
+data Effect { spots: Spots, hands: [Hands; 8] }
+
+fn effect_of(before: Square, way: Way) -> Effect {
+  var hands = [Hands {}; 8]
+  for group in way {
+    for move in group.moves { hands[Int(move.dancer)] = move.hands }
+  }
+
+  Effect { spots: breathing.move(before, way), hands }
+}
 
 // A search for the ways to dance a call. It ends at the first two that conflict.
 type Search {
   chosen: Way = [],
-  first: (Way, square.Spots)? = none,
+  first: (Way, Effect)? = none,
   rival: Way? = none,
   // Sets of dancers, a bit for each, whose groups leave no way to take in the rest.
   dead_ends: Set<Int> = Set(),
@@ -31,10 +47,10 @@ fn bit_of(dancer: Dancer) -> Int { 1 << Int(dancer) }
 fn bits_of(group: Group) -> Int { group.moves.sum(move => bit_of(move.dancer)) }
 
 fn Search.note_way(edit self, before: Square) {
-  spots = breathing.move(before, @chosen)
+  effect = effect_of(before, @chosen)
   match @first {
-    none => @first = (@chosen, spots)
-    some((_, first_spots)) => if spots != first_spots { @rival = @chosen }
+    none => @first = (@chosen, effect)
+    some((_, first_effect)) => if effect != first_effect { @rival = @chosen }
   }
 }
 
@@ -61,7 +77,6 @@ fn Search.extend(edit self, before: Square, fitting: [Group], taken: Int) -> Boo
   has_way
 }
 
-// Ways that group the dancers differently don't conflict if they end alike.
 pub fn perform(before: Square, call: Call) -> Outcome {
   fitting = groups.find(before, call)
   left_out = Dancer.all.filter(dancer => not fitting.any(group => group.has(dancer)))
@@ -69,9 +84,9 @@ pub fn perform(before: Square, call: Call) -> Outcome {
 
   var search = Search {}
   _ = search.extend(before, fitting, 0)
-  (way, spots) = search.first else return :refused(:no_split)
+  (way, effect) = search.first else return :refused(:no_split)
   if search.rival is some(rival) { return :refused(:ambiguous(way, rival)) }
 
-  after = Square.of(spots) else return :refused(:collision(square.colliding(spots)))
-  :danced(after)
+  after = Square.of(effect.spots) else return :refused(:collision(square.colliding(effect.spots)))
+  :danced(Step { after, hands: effect.hands })
 }

@@ -5,8 +5,12 @@ const trade = "from a^ b^;to bv av"
 
 fn tried(picture: Str, definition: Str) -> Outcome { perform(drawn(picture), defined(definition)) }
 
+fn ends_as(picture: Str) -> Outcome {
+  :danced(Step { after: drawn(picture), hands: [Hands {}; 8] })
+}
+
 test "groups are chosen so that everyone dances" {
-  expect tried(lines, trade) == :danced(drawn("B4^ G4^ B3^ G3^ / G1v B1v G2v B2v"))
+  expect tried(lines, trade) == ends_as("B4^ G4^ B3^ G3^ / G1v B1v G2v B2v")
 }
 
 test "a call is impossible if it has nothing for some dancers to do" {
@@ -32,6 +36,10 @@ test "two arrangements that end differently make a call ambiguous" {
 
 test "so does one picture that fits the same dancers both ways up" {
   expect tried(lines, "from bv / a^;to av / bv") is :refused(:ambiguous(_, _))
+}
+
+test "so do two arrangements that differ only in a hand" {
+  expect tried(lines, "{trade};{trade};hand left for a") is :refused(:ambiguous(_, _))
 }
 
 test "ways that end alike don't conflict" {

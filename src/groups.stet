@@ -1,10 +1,11 @@
 // Finds the groups of dancers who stand as one of a call's arrangements does, in any rotation.
 import ./arrangement { Arrangement, Role }
 import ./floor { Point, Spot, Turns }
+import ./hands { Hands }
 import ./library { Call }
 import ./square { Dancer, Square }
 
-pub data Move { dancer: Dancer, to: Spot }
+pub data Move { dancer: Dancer, to: Spot, hands: Hands }
 
 pub data Group {
   line: Int,          // where the library gives the arrangement
@@ -38,7 +39,7 @@ fn group_at(square: Square, arrangement: Arrangement, placement: Placement) -> G
     start = placement.spot(role.start)
     dancer = try Dancer.all.first_where(dancer => square.spot(dancer) == start)
     if not may_take(dancer, role) { return none }
-    moves.push(Move { dancer, to: placement.spot(role.end) })
+    moves.push(Move { dancer, to: placement.spot(role.end), hands: role.hands })
   }
 
   for gap in arrangement.gaps {

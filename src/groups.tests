@@ -35,8 +35,8 @@ test "the movement turns and travels with the group" {
   expect groups[1] == Group {
     line: 2,
     moves: [
-      Move { dancer: :boy_2, to: Spot(4, 0, :north) },
-      Move { dancer: :girl_2, to: Spot(2, 0, :east) },
+      Move { dancer: :boy_2, to: Spot(4, 0, :north), hands: Hands {} },
+      Move { dancer: :girl_2, to: Spot(2, 0, :east), hands: Hands {} },
     ],
   }
 }

@@ -1,5 +1,6 @@
 import ./arrangement { Role }
 import ./floor { Spot }
+import ./hands { Hands }
 
 fn arrangements_of(text: Str, name: Str) -> List<Arrangement> {
   call = read(text).find(name) else panic("the call isn't defined")
@@ -43,6 +44,12 @@ test "mirror adds the arrangement with left and right swapped" {
   expect both[1].roles.reversed() == by_hand[0].roles
 }
 
+test "hands go to the dancers named, and swap in a mirror" {
+  both = arrangements_of("call X\nfrom a^ bv\nto b^ av\nhands Right then Left for b\nmirror", "X")
+  expect both[0].roles.map(role => role.hands) == [Hands {}, Hands { first: :right, last: :left }]
+  expect both[1].roles.map(role => role.hands) == [Hands {}, Hands { first: :left, last: :right }]
+}
+
 test "each mistake is reported with its line" {
   expect complaint("from a^") == "1: expected a line that starts with \"call\""
   expect complaint("call X;to a^") == "2: expected a line that starts with \"from\""
@@ -59,4 +66,10 @@ test "each mistake is reported with its line" {
   expect complaint("call X;from a^;to av;boys") == "4: expected the letters of some dancers"
   expect complaint("call X;from a^;to av;boys z") == "4: the picture has no dancer called z"
   expect complaint("call X;from a^;to av;boys a;girls a") == "5: a can't be both a boy and a girl"
+  expect complaint("call X;from a^;to av;hands {each("", "left right", "for a")}")
+    == "4: expected left, right or none, or several of those with \"then\" between"
+  expect complaint("call X;from a^;to av;hand left for z")
+    == "4: the picture has no dancer called z"
+  expect complaint("call X;from a^;to av;hand left;hand right for a")
+    == "5: a has already been given hands"
 }

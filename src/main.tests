@@ -19,6 +19,11 @@ const definitions = """
     to   bv av
     from a^ b^
     to   av bv
+  call Arch
+    from a^ b^
+    to   bv av
+    hand right for a
+    hand left for b
   """
 
 fn with_tool(scene: fn()) {
@@ -67,6 +72,21 @@ test "a fault comes with a diagram, and later sequences are still checked" with 
       3 sequences checked, 2 with problems
       """,
   )
+}
+
+test "a hand used twice running is a problem, even if the sequence resolves" with scenarios {
+  expect_report("", "sequence A\nArch\nArch", 1, """
+    A (line 1): resolves, but uses a hand twice running
+      line 3, Arch: left hand twice running for G1, G2, G3, G4
+      line 3, Arch: right hand twice running for B1, B2, B3, B4
+
+              B3^ G3^
+          G4<         B2>
+          B4<         G2>
+              G1v B1v
+
+    1 sequence checked, 1 with problems
+    """)
 }
 
 test "--steps draws each call that's danced" with scenarios {

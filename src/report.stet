@@ -3,6 +3,7 @@ import printf
 import ./dance { Refusal, Way }
 import ./diagram
 import ./ending { Couple, Ending }
+import ./hands { Hand }
 import ./sequences { Sequence }
 import ./square { Dancer, Square }
 import ./walk { Verdict, Walk }
@@ -48,12 +49,13 @@ fn ending_fault(ending: Ending) -> Text? {
   }
 }
 
-table headline(verdict: Verdict) -> Str {
-  :finished(:resolved)       => "resolves"
-  :finished(_)               => "doesn't resolve"
-  :stopped(:unknown)         => "stops at an unknown call"
-  :stopped(:ambiguous(_, _)) => "stops at an ambiguous call"
-  :stopped(_)                => "stops at an impossible call"
+table headline(verdict: Verdict, reuses_a_hand: Bool) -> Str {
+  :finished(:resolved)       | false => "resolves"
+  :finished(:resolved)       | true  => "resolves, but uses a hand twice running"
+  :finished(_)               | _     => "doesn't resolve"
+  :stopped(:unknown)         | _     => "stops at an unknown call"
+  :stopped(:ambiguous(_, _)) | _     => "stops at an ambiguous call"
+  :stopped(_)                | _     => "stops at an impossible call"
 }
 
 fn add_diagram(edit out: Text, square: Square) {
@@ -69,26 +71,37 @@ fn call_label(sequence: Sequence, index: Int) -> Text {
   "line {sequence.call_lines[index]}, {printf.replace_control_chars(sequence.calls[index])}"
 }
 
+fn add_reused_hands(edit out: Text, sequence: Sequence, walk: Walk, index: Int) {
+  reused = Hand.all.filter(hand => not walk.reusing(index, hand).is_empty())
+  for hand in reused {
+    dancers = labels(walk.reusing(index, hand))
+    out.add("  {call_label(sequence, index)}: {hand.name} hand twice running for {dancers}\n")
+  }
+
+  if not reused.is_empty() { add_diagram(edit out, walk.square_after(index)) }
+}
+
 // A fault in a call comes with the formation that the call started from.
 pub fn of_sequence(sequence: Sequence, walk: Walk, shows_steps: Bool) -> Text {
   title = printf.replace_control_chars(sequence.title)
-  var out = "{title} (line {sequence.line}): {headline(walk.verdict)}\n"
-  danced = walk.squares.size - 1
+  var out = "{title} (line {sequence.line}): {headline(walk.verdict, walk.reuses_a_hand())}\n"
+  danced = walk.steps.size
   for index in 0..danced {
+    add_reused_hands(edit out, sequence, walk, index)
     if shows_steps {
       out.add("  after {call_label(sequence, index)}:\n")
-      add_diagram(edit out, walk.squares[index + 1])
+      add_diagram(edit out, walk.square_after(index + 1))
     }
   }
 
   match walk.verdict {
     :stopped(refusal) => {
       out.add("  {call_label(sequence, danced)}: {refusal_text(refusal)}\n")
-      add_diagram(edit out, walk.squares[danced])
+      add_diagram(edit out, walk.square_after(danced))
     }
     :finished(ending) => if ending_fault(ending) is some(fault) {
       out.add("  at the end, {fault}\n")
-      add_diagram(edit out, walk.squares[danced])
+      add_diagram(edit out, walk.square_after(danced))
     }
   }
 

@@ -1,13 +1,21 @@
 // Walks the dancers through a sequence.
-import ./dance { Outcome, Refusal }
+import ./dance { Outcome, Refusal, Step }
 import ./ending { Ending }
+import ./hands { Hand }
 import ./library { Library }
-import ./square { Square }
+import ./square { Dancer, Square }
 
 pub type Verdict = finished(Ending) | stopped(Refusal)
 
-// There's a square for the start, and one after each call that was danced.
-pub data Walk { squares: List<Square>, verdict: Verdict } where squares.size > 0
+// There's a step for each call that was danced.
+pub data Walk { start: Square, steps: List<Step>, verdict: Verdict }
+
+fn square_after(start: Square, steps: [Step]) -> Square {
+  if steps.is_empty() { start } else { steps[steps.size - 1].after }
+}
+
+// Returns the square after the first `count` calls.
+pub fn Walk.square_after(self, count: Int) -> Square { square_after(@start, @steps[..count]) }
 
 fn attempt(before: Square, library: Library, spoken: Str) -> Outcome {
   call = library.find(spoken) else return :refused(:unknown)
@@ -15,16 +23,33 @@ fn attempt(before: Square, library: Library, spoken: Str) -> Outcome {
 }
 
 pub fn walk(start: Square, library: Library, calls: [Text]) -> Walk {
-  var squares: List<Square> = [start]
-  for index, spoken in calls {
-    match attempt(squares[index], library, spoken) {
-      :danced(after) => squares.push(after)
-      :refused(refusal) => return Walk { squares, verdict: :stopped(refusal) }
+  var steps = List<Step>()
+  for spoken in calls {
+    match attempt(square_after(start, steps), library, spoken) {
+      :danced(step) => steps.push(step)
+      :refused(refusal) => return Walk { start, steps, verdict: :stopped(refusal) }
     }
   }
 
-  verdict: Verdict = :finished(ending.judge(squares[calls.size]))
-  Walk { squares, verdict }
+  verdict: Verdict = :finished(ending.judge(square_after(start, steps)))
+  Walk { start, steps, verdict }
 }
 
-pub fn Walk.is_faultless(self) -> Bool { @verdict is :finished(:resolved) }
+// Returns the dancers who start the call at `index` with this hand, having just ended one with it.
+pub fn Walk.reusing(self, index: Int, hand: Hand) -> List<Dancer> {
+  if index == 0 { return [] }
+  Dancer.all.filter(dancer => {
+    @steps[index - 1].hands[Int(dancer)].last == hand
+      and @steps[index].hands[Int(dancer)].first == hand
+  })
+}
+
+pub fn Walk.reuses_a_hand(self) -> Bool {
+  for index in 0..@steps.size {
+    if Hand.all.any(hand => not @reusing(index, hand).is_empty()) { return true }
+  }
+
+  false
+}
+
+pub fn Walk.is_faultless(self) -> Bool { @verdict is :finished(:resolved) and not @reuses_a_hand() }
