@@ -11,6 +11,8 @@ pub data Role {
   end: Spot,
   part: Part? = none,  // none if either a boy or a girl will do
   hands: Hands = Hands {},
+  // false for a dancer who takes part unasked, like the one who is run around
+  is_named: Bool = true,
 }
 
 pub data Arrangement { line: Int, roles: List<Role>, gaps: List<Point> } where roles.size > 0
@@ -88,6 +90,15 @@ fn set_part(edit roles: Map<Text, Role>, part: Part, line: Line) {
   }
 }
 
+fn set_named(edit roles: Map<Text, Role>, line: Line) {
+  check_letters(line.rest(), roles, line.number)
+  if roles.any((_, role) => not role.is_named) {
+    fail Mistake { line: line.number, message: "the named dancers have already been given" }
+  }
+
+  for letter in roles.keys() { roles[letter].is_named = line.rest().has(letter) }
+}
+
 // Reads a line such as "hands right then left for a b". Without "for", it's about every dancer.
 // `given` has the letters that earlier lines were about.
 fn set_hands(edit roles: Map<Text, Role>, edit given: Set<Text>, line: Line) {
@@ -126,6 +137,7 @@ pub fn read(section: Section) -> List<Arrangement> {
       ["boys", ..] => set_part(edit roles, :boy, line)
       ["girls", ..] => set_part(edit roles, :girl, line)
       ["hand" | "hands", ..] => set_hands(edit roles, edit with_hands, line)
+      ["named", ..] => set_named(edit roles, line)
       ["mirror"] => is_mirrored = true
       else => fail Mistake {
         line: line.number,

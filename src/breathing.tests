@@ -4,7 +4,8 @@ import ./drawn { defined, drawn }
 fn expect_move(from: Str, definition: Str, to: Str) {
   turns = each(0..4)
   before = drawn(from).turned(turns)
-  expect move(before, groups.find(before, defined(definition))) == drawn(to).turned(turns).spots
+  expect move(before, groups.find(before, Dancer.all, defined(definition)))
+    == drawn(to).turned(turns).spots
 }
 
 // It asks for a boy so that the middle four of facing lines aren't a third group.

@@ -1,16 +1,19 @@
 // Dances one call.
 import ./breathing
+import ./cue { Cue }
+import ./designator
 import ./groups { Group }
 import ./hands { Hands }
 import ./library { Call }
 import ./square { Dancer, Spots, Square }
 
-// Groups that share no dancer, and between them take in everyone who has to dance.
+// Groups that share no dancer, and between them take in everyone who is named.
 pub type Way = List<Group>
 
 // Why a call can't be danced.
 pub type Refusal =
   | unknown                 // the library has no such call
+  | nobody                  // the designators name no dancer
   | no_group(List<Dancer>)  // these dancers are in no group that fits
   | no_split                // each dancer is in some group, but they can't all be in one at once
   | collision(List<Dancer>)
@@ -56,8 +59,8 @@ fn Search.note_way(edit self, before: Square) {
 
 // Tries each way of adding to the chosen groups, whose dancers are `taken`. Returns whether there
 // was any.
-fn Search.extend(edit self, before: Square, fitting: [Group], taken: Int) -> Bool {
-  next = Dancer.all.first_where(dancer => (taken & bit_of(dancer)) == 0) else {
+fn Search.extend(edit self, before: Square, named: [Dancer], fitting: [Group], taken: Int) -> Bool {
+  next = named.first_where(dancer => (taken & bit_of(dancer)) == 0) else {
     @note_way(before)
     return true
   }
@@ -68,7 +71,7 @@ fn Search.extend(edit self, before: Square, fitting: [Group], taken: Int) -> Boo
   for group in fitting {
     if not group.has(next) or (taken & bits_of(group)) != 0 { continue }
     @chosen.push(group)
-    if @extend(before, fitting, taken | bits_of(group)) { has_way = true }
+    if @extend(before, named, fitting, taken | bits_of(group)) { has_way = true }
     _ = @chosen.pop()
     if @rival is not none { break }
   }
@@ -77,16 +80,23 @@ fn Search.extend(edit self, before: Square, fitting: [Group], taken: Int) -> Boo
   has_way
 }
 
-pub fn perform(before: Square, call: Call) -> Outcome {
-  fitting = groups.find(before, call)
-  left_out = Dancer.all.filter(dancer => not fitting.any(group => group.has(dancer)))
+fn dance_in_place(before: Square, named: [Dancer], call: Call) -> Outcome {
+  fitting = groups.find(before, named, call)
+  left_out = named.filter(dancer => not fitting.any(group => group.has(dancer)))
   if not left_out.is_empty() { return :refused(:no_group(left_out)) }
 
   var search = Search {}
-  _ = search.extend(before, fitting, 0)
+  _ = search.extend(before, named, fitting, 0)
   (way, effect) = search.first else return :refused(:no_split)
   if search.rival is some(rival) { return :refused(:ambiguous(way, rival)) }
 
   after = Square.of(effect.spots) else return :refused(:collision(square.colliding(effect.spots)))
   :danced(Step { after, hands: effect.hands })
+}
+
+pub fn perform(before: Square, cue: Cue) -> Outcome {
+  named = designator.named(cue.designators, before)
+  if named.is_empty() { return :refused(:nobody) }
+
+  dance_in_place(before, named, cue.call)
 }

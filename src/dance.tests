@@ -1,9 +1,12 @@
+import ./designator { Designator }
 import ./drawn { defined, drawn }
 
 const lines = "G4v B4v G3v B3v / B1^ G1^ B2^ G2^"
 const trade = "from a^ b^;to bv av"
 
-fn tried(picture: Str, definition: Str) -> Outcome { perform(drawn(picture), defined(definition)) }
+fn tried(picture: Str, definition: Str, designators: List<Designator> = []) -> Outcome {
+  perform(drawn(picture), Cue { designators, call: defined(definition) })
+}
 
 fn ends_as(picture: Str) -> Outcome {
   :danced(Step { after: drawn(picture), hands: [Hands {}; 8] })
@@ -48,4 +51,30 @@ test "ways that end alike don't conflict" {
 
 test "a group that fits, but would strand other dancers, is no conflict" {
   expect tried(lines, "{trade};from a^ b^ c^;to av bv cv") == tried(lines, trade)
+}
+
+test "only the dancers who are named move" {
+  expect tried(lines, trade, [:heads]) == ends_as("G4v B4v B3^ G3^ / G1v B1v B2^ G2^")
+  expect tried(lines, trade, [:boys]) == :refused(:no_group([:boy_1, :boy_2, :boy_3, :boy_4]))
+  expect tried(lines, trade, [:heads, :sides]) == :refused(:nobody)
+}
+
+test "dancers who aren't named may stand in a gap" {
+  expect tried(lines, "from a^ . . b^;to bv . . av", [:ends])
+    == ends_as("B3^ B4v G3v G4^ / G2v G1^ B2^ B1v")
+}
+
+const run = "from a^ b^;to b^ av;named a;mirror"
+
+test "a picture can take in dancers who aren't named" {
+  expect tried(lines, run, [:boys]) == ends_as("B4^ G4v B3^ G3v / G1^ B1v G2^ B2v")
+  expect tried(lines, run) is :refused(:no_group(_))
+}
+
+test "a dancer who could run either way makes the call ambiguous" {
+  expect tried(lines, run, [:sides, :boys]) is :refused(:ambiguous(_, _))
+}
+
+test "two dancers can't run around the same one" {
+  expect tried("B1^ G1^ B2^ G2> / G4< B4v G3v B3v", run, [:boys]) == :refused(:no_split)
 }

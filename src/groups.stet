@@ -31,20 +31,28 @@ fn placement_onto(in_picture: Spot, on_floor: Spot) -> Placement {
   Placement { turns, middle: on_floor.at.minus(in_picture.at.turned(turns)) }
 }
 
-fn may_take(dancer: Dancer, role: Role) -> Bool { (role.part else dancer.part) == dancer.part }
+fn may_take(dancer: Dancer, role: Role, named: [Dancer]) -> Bool {
+  (role.part else dancer.part) == dancer.part and role.is_named == named.has(dancer)
+}
 
-fn group_at(square: Square, arrangement: Arrangement, placement: Placement) -> Group? {
+fn group_at(
+  square: Square,
+  named: [Dancer],
+  arrangement: Arrangement,
+  placement: Placement,
+) -> Group? {
   var moves = List<Move>()
   for role in arrangement.roles {
     start = placement.spot(role.start)
     dancer = try Dancer.all.first_where(dancer => square.spot(dancer) == start)
-    if not may_take(dancer, role) { return none }
+    if not may_take(dancer, role, named) { return none }
     moves.push(Move { dancer, to: placement.spot(role.end), hands: role.hands })
   }
 
+  // A dancer who isn't named may stand in a gap, as the centers do when the ends trade.
   for gap in arrangement.gaps {
     at = placement.point(gap)
-    if Dancer.all.any(dancer => square.spot(dancer).at.overlaps(at)) { return none }
+    if named.any(dancer => square.spot(dancer).at.overlaps(at)) { return none }
   }
 
   moves.sort_by(move => Int(move.dancer))
@@ -53,12 +61,12 @@ fn group_at(square: Square, arrangement: Arrangement, placement: Placement) -> G
 
 // The groups may overlap. One that fits again with the same moves, as a symmetric picture does
 // when it's upside down, is listed only once.
-pub fn find(square: Square, call: Call) -> List<Group> {
+pub fn find(square: Square, named: [Dancer], call: Call) -> List<Group> {
   var groups = List<Group>(), seen = Set<List<Move>>()
   for arrangement in call.arrangements {
     for spot in square.spots {
       placement = placement_onto(arrangement.roles[0].start, spot)
-      if group_at(square, arrangement, placement) is some(group) and seen.add(group.moves) {
+      if group_at(square, named, arrangement, placement) is some(group) and seen.add(group.moves) {
         groups.push(group)
       }
     }

@@ -4,7 +4,7 @@ const lines = "G4v B4v G3v B3v / B1^ G1^ B2^ G2^"
 
 // Lists the groups that fit, in each rotation of the square.
 fn found(picture: Str, definition: Str) -> Text {
-  groups = find(drawn(picture).turned(each(0..4)), defined(definition))
+  groups = find(drawn(picture).turned(each(0..4)), Dancer.all, defined(definition))
   groups.map(group => group.dancers().map(dancer => dancer.label).join("+")).sorted().join(" ")
 }
 
@@ -31,7 +31,7 @@ test "a gap has to be clear" {
 }
 
 test "the movement turns and travels with the group" {
-  groups = find(Square.squared_set(), defined("from a^ b^;to bv / a>"))
+  groups = find(Square.squared_set(), Dancer.all, defined("from a^ b^;to bv / a>"))
   expect groups[1] == Group {
     line: 2,
     moves: [

@@ -66,6 +66,8 @@ test "each mistake is reported with its line" {
   expect complaint("call X;from a^;to av;boys") == "4: expected the letters of some dancers"
   expect complaint("call X;from a^;to av;boys z") == "4: the picture has no dancer called z"
   expect complaint("call X;from a^;to av;boys a;girls a") == "5: a can't be both a boy and a girl"
+  expect complaint("call X;from a^ b^;to av bv;named a;named b")
+    == "5: the named dancers have already been given"
   expect complaint("call X;from a^;to av;hands {each("", "left right", "for a")}")
     == "4: expected left, right or none, or several of those with \"then\" between"
   expect complaint("call X;from a^;to av;hand left for z")

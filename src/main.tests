@@ -110,6 +110,7 @@ test "each way of stopping has its own words" with scenarios {
       "impossible call\n  line 2, Forward: impossible: all eight dancers would collide\n",
     ),
     ("Hi\u{1b}nge", "unknown call\n  line 2, Hi\u{fffd}nge: not in the library\n"),
+    ("Centers Trade", "Centers Trade: impossible: it names nobody in this formation\n"),
     ("Muddle", "ambiguous call\n  line 2, Muddle: ambiguous: it fits in conflicting ways\n"),
     ("Muddle", "\n    either B1+G1 (library line 14), B2+G2 (library line 14), "),
     ("Muddle", "B3+G3 (library line 14), B4+G4 (library line 16)\n\n"),

@@ -32,6 +32,7 @@ fn way_text(way: Way) -> Text {
 fn refusal_text(refusal: Refusal) -> Text {
   match refusal {
     :unknown => "not in the library"
+    :nobody => "impossible: it names nobody in this formation"
     :no_group(dancers) => "impossible: no starting arrangement fits {labels(dancers)}"
     :no_split => "impossible: the groups that fit can't all dance at once"
     :collision(dancers) => "impossible: {labels(dancers)} would collide"

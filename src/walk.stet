@@ -1,4 +1,5 @@
 // Walks the dancers through a sequence.
+import ./cue
 import ./dance { Outcome, Refusal, Step }
 import ./ending { Ending }
 import ./hands { Hand }
@@ -18,8 +19,8 @@ fn square_after(start: Square, steps: [Step]) -> Square {
 pub fn Walk.square_after(self, count: Int) -> Square { square_after(@start, @steps[..count]) }
 
 fn attempt(before: Square, library: Library, spoken: Str) -> Outcome {
-  call = library.find(spoken) else return :refused(:unknown)
-  dance.perform(before, call)
+  understood = cue.understand(spoken, library) else return :refused(:unknown)
+  dance.perform(before, understood)
 }
 
 pub fn walk(start: Square, library: Library, calls: [Text]) -> Walk {

@@ -1,0 +1,29 @@
+import ./drawn { drawn }
+
+fn who(designators: [Designator], picture: Str) -> Text {
+  named(designators, drawn(picture).turned(each(0..4))).map(dancer => dancer.label).join(" ")
+}
+
+const lines = "G4v B4v G3v B3v / B1^ G1^ B2^ G2^"
+
+test "designators narrow each other down" {
+  expect who([], lines) == "B1 G1 B2 G2 B3 G3 B4 G4"
+  expect who([:heads], lines) == "B1 G1 B3 G3"
+  expect who([:sides, :girls], lines) == "G2 G4"
+  expect who([:ends, :boys], lines) == "B1 B3"
+  expect who([:heads, :sides], lines) == ""
+}
+
+test "the centers are the box or the line in the middle" {
+  expect who([:centers], lines) == "G1 B2 G3 B4"
+  expect who([:centers], "B4v G4v / G1^ B3v G3^ B1v / G2^ B2^") == "B1 G1 B3 G3"
+  expect who([:centers], "B1> . B2> / G1^ G2v G4^ G3v / B4< . B3<") == "G1 G2 G3 G4"
+}
+
+test "a tidal wave has the centers of its two waves" {
+  expect who([:centers], "B1^ G4v G1^ B4v B2^ G3v G2^ B3v") == "G1 G2 G3 G4"
+}
+
+test "a squared set has no centers or ends" {
+  expect named([each(:centers, :ends)], Square.squared_set()) == []
+}
