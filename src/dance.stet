@@ -6,6 +6,7 @@ import ./groups { Group }
 import ./hands { Hands }
 import ./library { Call }
 import ./square { Dancer, Spots, Square }
+import ./stepping
 
 // Groups that share no dancer, and between them take in everyone who is named.
 pub type Way = List<Group>
@@ -94,9 +95,22 @@ fn dance_in_place(before: Square, named: [Dancer], call: Call) -> Outcome {
   :danced(Step { after, hands: effect.hands })
 }
 
+// Returns none if the named dancers can't step into the middle.
+fn dance_in_the_middle(before: Square, named: [Dancer], call: Call) -> Outcome? {
+  outcome = dance_in_place(try stepping.step_in(before, named), named, call)
+  :danced(step) = outcome else return outcome
+  after = stepping.step_out(step.after, named, before.spot(named[0]).facing) else step.after
+  :danced(Step { ..step, after })
+}
+
 pub fn perform(before: Square, cue: Cue) -> Outcome {
   named = designator.named(cue.designators, before)
   if named.is_empty() { return :refused(:nobody) }
 
-  dance_in_place(before, named, cue.call)
+  in_place = dance_in_place(before, named, cue.call)
+  if in_place is :refused(:no_group(_) | :no_split) {
+    return dance_in_the_middle(before, named, cue.call) else in_place
+  }
+
+  in_place
 }

@@ -78,3 +78,24 @@ test "a dancer who could run either way makes the call ambiguous" {
 test "two dancers can't run around the same one" {
   expect tried("B1^ G1^ B2^ G2> / G4< B4v G3v B3v", run, [:boys]) == :refused(:no_split)
 }
+
+const home = "G3v B3v / B4> . . G2< / G4> . . B2< / B1^ G1^"
+const pass_thru = "from bv / a^;to a^ / bv"
+const star_thru = "from bv / a^;to a> / b>;boys a;girls b"
+
+test "from a squared set, dancers who end facing their own walls step back out" {
+  expect tried(home, pass_thru, [:heads])
+    == ends_as("B1^ G1^ / B4> . . G2< / G4> . . B2< / G3v B3v")
+  expect tried(home, pass_thru, [:sides])
+    == ends_as("G3v B3v / G2< . . B4> / B2< . . G4> / B1^ G1^")
+}
+
+test "dancers who end facing the other walls stay in the middle" {
+  expect tried(home, star_thru, [:heads]) == ends_as("B4> B1> G1< G2< / G4> G3> B3< B2<")
+}
+
+test "only two couples who face each other step in" {
+  expect tried(home, pass_thru, each([], [:boys], [:heads, :boys])) is :refused(:no_group(_))
+  expect tried("G3^ B3^ / B4> . . G2< / G4> . . B2< / B1v G1v", pass_thru, [:heads])
+    is :refused(:no_group(_))
+}
