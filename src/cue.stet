@@ -2,19 +2,31 @@
 import ./designator { Designator }
 import ./library { Call, Library }
 
-pub data Cue { designators: List<Designator>, call: Frozen<Call> }
+pub data Cue {
+  designators: List<Designator>,
+  call: Frozen<Call>,
+  those_who_can: Bool = false,  // whether dancers who are in no group may stand still
+}
 
 // The longest name in the library wins, so "Head Ladies Chain" is "Ladies Chain" for the heads,
 // even though "ladies" is a designator too.
 pub fn understand(spoken: Str, library: Library) -> Cue? {
-  words = spoken.words().list()
-  var designators = List<Designator>()
-  for index, word in words {
-    if library.find(words[index..].join(" ")) is some(call) { return Cue { designators, call } }
+  words = spoken.lower_ascii().words().map(word => copy word)
+  var designators = List<Designator>(), those_who_can = false, at = 0
+  while at < words.size {
+    if library.find(words[at..].join(" ")) is some(call) {
+      return Cue { designators, call, those_who_can }
+    }
 
-    next = try designator.from_word(word.lower_ascii())
-    if designators.has(next) { return none }
-    designators.push(next)
+    if not those_who_can and words[at..] is ["those", "who", "can", ..] {
+      those_who_can = true
+      at += 3
+    } else {
+      next = try designator.from_word(words[at])
+      if designators.has(next) { return none }
+      designators.push(next)
+      at += 1
+    }
   }
 
   none

@@ -12,3 +12,10 @@ test "designators come before the call's name" {
 test "anything else isn't understood" {
   expect designators_in(each("Heads", "Trade Heads", "Couples Trade", "Heads Heads Trade")) is none
 }
+
+test "those who can goes with other designators" {
+  calls = library.read("call Trade\nfrom a^\nto av")
+  expect understand(each("Those Who Can Boys Trade", "Boys those who can Trade"), calls)
+    is some(Cue { designators: [:boys], those_who_can: true, .. })
+  expect understand(each("Those Who Can", "Those Who Trade"), calls) is none
+}

@@ -4,11 +4,10 @@ import ./cue { Cue }
 import ./designator
 import ./groups { Group }
 import ./hands { Hands }
-import ./library { Call }
 import ./square { Dancer, Spots, Square }
 import ./stepping
 
-// Groups that share no dancer, and between them take in everyone who is named.
+// Groups that share no dancer, and between them take in everyone who has to dance.
 pub type Way = List<Group>
 
 // Why a call can't be danced.
@@ -60,8 +59,14 @@ fn Search.note_way(edit self, before: Square) {
 
 // Tries each way of adding to the chosen groups, whose dancers are `taken`. Returns whether there
 // was any.
-fn Search.extend(edit self, before: Square, named: [Dancer], fitting: [Group], taken: Int) -> Bool {
-  next = named.first_where(dancer => (taken & bit_of(dancer)) == 0) else {
+fn Search.extend(
+  edit self,
+  before: Square,
+  dancing: [Dancer],
+  fitting: [Group],
+  taken: Int,
+) -> Bool {
+  next = dancing.first_where(dancer => (taken & bit_of(dancer)) == 0) else {
     @note_way(before)
     return true
   }
@@ -72,7 +77,7 @@ fn Search.extend(edit self, before: Square, named: [Dancer], fitting: [Group], t
   for group in fitting {
     if not group.has(next) or (taken & bits_of(group)) != 0 { continue }
     @chosen.push(group)
-    if @extend(before, named, fitting, taken | bits_of(group)) { has_way = true }
+    if @extend(before, dancing, fitting, taken | bits_of(group)) { has_way = true }
     _ = @chosen.pop()
     if @rival is not none { break }
   }
@@ -81,14 +86,30 @@ fn Search.extend(edit self, before: Square, named: [Dancer], fitting: [Group], t
   has_way
 }
 
-fn dance_in_place(before: Square, named: [Dancer], call: Call) -> Outcome {
-  fitting = groups.find(before, named, call)
-  left_out = named.filter(dancer => not fitting.any(group => group.has(dancer)))
-  if not left_out.is_empty() { return :refused(:no_group(left_out)) }
+// If those who can dance can't all do so at once, then two of their groups want the same dancer.
+fn rivalry(fitting: [Group]) -> Refusal {
+  for index, one in fitting {
+    for other in fitting[index + 1..] {
+      is_overlapping = (bits_of(one) & bits_of(other)) != 0
+      if is_overlapping and bits_of(one) != bits_of(other) { return :ambiguous([one], [other]) }
+    }
+  }
+
+  panic("groups that never partly overlap can take in all their dancers at once")
+}
+
+fn dance_in_place(before: Square, named: [Dancer], cue: Cue) -> Outcome {
+  fitting = groups.find(before, named, cue.call)
+  able = named.filter(dancer => fitting.any(group => group.has(dancer)))
+  if able.is_empty() or (able.size < named.size and not cue.those_who_can) {
+    return :refused(:no_group(named.filter(dancer => not able.has(dancer))))
+  }
 
   var search = Search {}
-  _ = search.extend(before, named, fitting, 0)
-  (way, effect) = search.first else return :refused(:no_split)
+  _ = search.extend(before, able, fitting, 0)
+  (way, effect) =
+    search.first else return :refused(if cue.those_who_can { rivalry(fitting) } else { :no_split })
+
   if search.rival is some(rival) { return :refused(:ambiguous(way, rival)) }
 
   after = Square.of(effect.spots) else return :refused(:collision(square.colliding(effect.spots)))
@@ -96,8 +117,8 @@ fn dance_in_place(before: Square, named: [Dancer], call: Call) -> Outcome {
 }
 
 // Returns none if the named dancers can't step into the middle.
-fn dance_in_the_middle(before: Square, named: [Dancer], call: Call) -> Outcome? {
-  outcome = dance_in_place(try stepping.step_in(before, named), named, call)
+fn dance_in_the_middle(before: Square, named: [Dancer], cue: Cue) -> Outcome? {
+  outcome = dance_in_place(try stepping.step_in(before, named), named, cue)
   :danced(step) = outcome else return outcome
   after = stepping.step_out(step.after, named, before.spot(named[0]).facing) else step.after
   :danced(Step { ..step, after })
@@ -107,9 +128,9 @@ pub fn perform(before: Square, cue: Cue) -> Outcome {
   named = designator.named(cue.designators, before)
   if named.is_empty() { return :refused(:nobody) }
 
-  in_place = dance_in_place(before, named, cue.call)
+  in_place = dance_in_place(before, named, cue)
   if in_place is :refused(:no_group(_) | :no_split) {
-    return dance_in_the_middle(before, named, cue.call) else in_place
+    return dance_in_the_middle(before, named, cue) else in_place
   }
 
   in_place

@@ -99,3 +99,23 @@ test "only two couples who face each other step in" {
   expect tried("G3^ B3^ / B4> . . G2< / G4> . . B2< / B1v G1v", pass_thru, [:heads])
     is :refused(:no_group(_))
 }
+
+fn those_who_can(picture: Str, definition: Str) -> Outcome {
+  perform(drawn(picture), Cue { designators: [], call: defined(definition), those_who_can: true })
+}
+
+test "those who can dance do, and the others stand still" {
+  expect those_who_can("G4v B4v / G3v B3v / B1^ G1^ / B2^ G2^", pass_thru)
+    == ends_as("G4v B4v / B1^ G1^ / G3v B3v / B2^ G2^")
+}
+
+test "those who can has to be somebody" {
+  expect those_who_can(home, pass_thru) is :refused(:no_group(_))
+}
+
+test "those who can is ambiguous if two groups want the same dancer" {
+  expect those_who_can("B1^ G1^ B2^ G2> / G4< B4v G3v B3v", trade)
+      is :refused(:ambiguous([one], [other]))
+    and one.dancers() == [:boy_1, :girl_1]
+    and other.dancers() == [:girl_1, :boy_2]
+}
