@@ -1,3 +1,5 @@
+import ./mainstream { called }
+
 const definitions = """
   call Trade
     from a^ b^
@@ -60,4 +62,54 @@ test "what counts is the last hand of one call and the first of the next" {
 
 test "a call with no hands comes between" {
   expect walked("Right,Trade,Trade,Right").is_faultless()
+}
+
+// The rest is choreography that callers know by heart, so it checks the example library, the
+// breathing and the ending against something other than this program.
+const to_a_zero_box = "Heads Square Thru"
+const to_zero_lines = "Heads Lead Right,Circle to a Line"
+
+test "well-known sequences resolve" {
+  calls = each(
+    "{to_a_zero_box},Dosado",
+    "{to_a_zero_box},Right and Left Thru,Pass Thru,Trade By,Right and Left Thru,Pass Thru,Trade By",
+    "{to_a_zero_box},Swing Thru,Girls Circulate,Boys Trade,Boys Run,Bend the Line",
+    "{to_a_zero_box},Right and Left Thru,Pass to the Center,Centers Square Thru 3,Dosado",
+    "{to_zero_lines},Star Thru,Square Thru 3",
+    "{to_zero_lines},Touch 1/4,All 8 Circulate,Boys Run",
+    "{to_zero_lines},Pass Thru,Wheel and Deal,Centers Pass Thru,Star Thru,Pass Thru,Wheel and Deal,Centers Pass Thru,Star Thru",
+  )
+  expect called("{calls},Allemande Left,Right and Left Grand,Promenade").verdict
+    == :finished(:resolved)
+}
+
+test "a Turn Thru with the corner leaves everyone with the wrong partner" {
+  expect called("{to_zero_lines},Pass the Ocean,Swing Thru,Turn Thru,Allemande Left").verdict
+    == :finished(:apart([1, 2, 3, 4]))
+}
+
+fn square_after_calls(calls: Str) -> Square {
+  result = called(calls)
+  expect result.verdict is :finished(_)
+  result.square_after(result.steps.size)
+}
+
+test "well-known equivalents end alike" {
+  (one, other) = each(
+    ("Heads Square Thru 2", "Heads Star Thru,Centers Pass Thru"),
+    ("Heads Square Thru 4", "Heads Star Thru,Centers Right and Left Thru,Centers Pass Thru"),
+    ("Heads Right and Left Thru", "Heads Pass Thru,Heads California Twirl"),
+    ("Heads Right and Left Thru", "Heads Flutterwheel,Heads Reverse Flutterwheel"),
+    ("Heads Right and Left Thru", "Heads Flutterwheel,Head Ladies Chain"),
+    ("{to_a_zero_box},Right and Left Thru", "{to_a_zero_box},Veer Left,Wheel and Deal"),
+    ("{to_a_zero_box},Star Thru", "{to_a_zero_box},Touch 1/4,Scoot Back,Boys Run"),
+    ("{to_a_zero_box},Step to a Wave,Recycle", "{to_a_zero_box},Flutterwheel"),
+  )
+  expect square_after_calls(one) == square_after_calls(other)
+}
+
+test "the magic module turns a zero box into zero lines, a quarter turn around" {
+  expect square_after_calls(
+    "{to_a_zero_box},Swing Thru,Girls Circulate,Boys Trade,Boys Run,Bend the Line"
+  ) == square_after_calls(to_zero_lines).turned(1)
 }
