@@ -1,6 +1,6 @@
 // Judges the formation that a sequence ends in.
 import ./floor { Point, Spot, step }
-import ./square { Square }
+import ./square { Dancer, Square }
 
 // Couples are numbered from 1.
 pub type Couple = Int where 1 <= it <= 4
@@ -43,7 +43,48 @@ fn is_followed_in_order(square: Square, couple: Couple) -> Bool {
   here.x * next.y > here.y * next.x
 }
 
+spec fn stands_as_a_couple(boy: Spot, girl: Spot) -> Bool {
+  east = girl.at.x - boy.at.x
+  north = girl.at.y - boy.at.y
+  boy.facing == girl.facing and match boy.facing {
+    :north => east == 2 and north == 0
+    :east => east == 0 and north == -2
+    :south => east == -2 and north == 0
+    :west => east == 0 and north == 2
+  }
+}
+
+// Tells whether someone in the middle turns left to look from one couple to another, counted
+// from 0.
+spec fn turns_left(square: Square, from: Int, to: Int) -> Bool {
+  x = square.spots[2 * from].at.x + square.spots[2 * from + 1].at.x
+  y = square.spots[2 * from].at.y + square.spots[2 * from + 1].at.y
+  next_x = square.spots[2 * to].at.x + square.spots[2 * to + 1].at.x
+  next_y = square.spots[2 * to].at.y + square.spots[2 * to + 1].at.y
+  x * next_y > y * next_x
+}
+
+spec fn steps_between(one: Point, other: Point) -> Int {
+  (max(one.x - other.x, other.x - one.x) + max(one.y - other.y, other.y - one.y) + 1) / 2
+}
+
 pub fn judge(square: Square) -> Ending {
+  claim (result is :resolved) == every couple in 0..4 {
+    stands_as_a_couple(square.spots[2 * couple], square.spots[2 * couple + 1])
+      and turns_left(square, couple, (couple + 1) % 4)
+  }
+
+  // Nobody is told that the square resolves while partners are more than a step apart.
+  claim if result is :resolved {
+    every boy in Dancer.all {
+      every girl in Dancer.all {
+        if boy.couple == girl.couple {
+          steps_between(square.spot(boy).at, square.spot(girl).at) <= 1
+        }
+      }
+    }
+  }
+
   apart =
     couples.filter(couple => not is_normal(square, couple) and not is_half_sashayed(square, couple))
   if not apart.is_empty() { return :apart(apart) }

@@ -24,6 +24,21 @@ fn attempt(before: Square, library: Library, spoken: Str) -> Outcome {
 }
 
 pub fn walk(start: Square, library: Library, calls: [Text]) -> Walk {
+  // Each step is the next call, danced from where the one before left off.
+  claim result.start == start and result.steps.size <= calls.size
+  claim every i in 0..result.steps.size {
+    attempt(square_after(start, result.steps[..i]), library, calls[i]) == :danced(result.steps[i])
+  }
+
+  // The walk stops only at a call that's refused. Otherwise the ending is judged after the last.
+  claim match result.verdict {
+    :stopped(refusal) => result.steps.size < calls.size
+      and attempt(square_after(start, result.steps), library, calls[result.steps.size])
+        == :refused(refusal)
+    :finished(judged) =>
+      result.steps.size == calls.size and judged == ending.judge(square_after(start, result.steps))
+  }
+
   var steps = List<Step>()
   for spoken in calls {
     match attempt(square_after(start, steps), library, spoken) {
@@ -36,8 +51,17 @@ pub fn walk(start: Square, library: Library, calls: [Text]) -> Walk {
   Walk { start, steps, verdict }
 }
 
+spec fn Walk.reuses(self, index: Int, dancer: Dancer, hand: Hand) -> Bool {
+  1 <= index < @steps.size
+    and @steps[index - 1].hands[Int(dancer)].last == hand
+    and @steps[index].hands[Int(dancer)].first == hand
+}
+
 // Returns the dancers who start the call at `index` with this hand, having just ended one with it.
 pub fn Walk.reusing(self, index: Int, hand: Hand) -> List<Dancer> {
+  require 0 <= index < @steps.size
+  claim every dancer: Dancer { result.has(dancer) == @reuses(index, dancer, hand) }
+
   if index == 0 { return [] }
   Dancer.all.filter(dancer => {
     @steps[index - 1].hands[Int(dancer)].last == hand
@@ -46,6 +70,12 @@ pub fn Walk.reusing(self, index: Int, hand: Hand) -> List<Dancer> {
 }
 
 pub fn Walk.reuses_a_hand(self) -> Bool {
+  claim result == any index in 0..@steps.size {
+    any hand in Hand.all {
+      any dancer in Dancer.all { @reuses(index, dancer, hand) }
+    }
+  }
+
   for index in 0..@steps.size {
     if Hand.all.any(hand => not @reusing(index, hand).is_empty()) { return true }
   }
