@@ -1,7 +1,10 @@
 // Dances one call.
+part proofs/dance
+
 import ./breathing
 import ./cue { Cue }
 import ./designator
+import ./floor { Facing, Turns }
 import ./groups { Group }
 import ./hands { Hands }
 import ./square { Dancer, Spots, Square }
@@ -124,7 +127,7 @@ fn dance_in_the_middle(before: Square, named: [Dancer], cue: Cue) -> Outcome? {
   :danced(Step { ..step, after })
 }
 
-pub fn perform(before: Square, cue: Cue) -> Outcome {
+fn dance_as_it_lies(before: Square, cue: Cue) -> Outcome {
   named = designator.named(cue.designators, before)
   if named.is_empty() { return :refused(:nobody) }
 
@@ -134,4 +137,17 @@ pub fn perform(before: Square, cue: Cue) -> Outcome {
   }
 
   in_place
+}
+
+pub fn Outcome.turned(self, turns: Turns) -> Outcome {
+  :danced(step) = self else return self
+  :danced(Step { after: step.after.turned(turns), hands: step.hands })
+}
+
+// Every call is worked out with the square turned so that boy 1 faces north. So whatever the
+// matching and the breathing do, the way that the square lies in the hall can't affect them.
+pub fn perform(before: Square, cue: Cue) -> Outcome {
+  facing = before.spot(:boy_1).facing
+  dance_as_it_lies(before.turned(facing.turns_to(:north)), cue)
+    .turned(Facing.north.turns_to(facing))
 }

@@ -1,5 +1,7 @@
 // Judges the formation that a sequence ends in.
-import ./floor { Point, Spot, step }
+part proofs/ending
+
+import ./floor { Point, Spot, Turns, step }
 import ./square { Dancer, Square }
 
 // Couples are numbered from 1.
@@ -54,6 +56,18 @@ spec fn stands_as_a_couple(boy: Spot, girl: Spot) -> Bool {
   }
 }
 
+spec fn is_paired(square: Square, couple: Couple) -> Bool {
+  stands_as_a_couple(square.spots[2 * couple - 2], square.spots[2 * couple - 1])
+}
+
+spec fn is_reversed(square: Square, couple: Couple) -> Bool {
+  stands_as_a_couple(square.spots[2 * couple - 1], square.spots[2 * couple - 2])
+}
+
+spec fn is_apart(square: Square, couple: Couple) -> Bool {
+  not is_paired(square, couple) and not is_reversed(square, couple)
+}
+
 // Tells whether someone in the middle turns left to look from one couple to another, counted
 // from 0.
 spec fn turns_left(square: Square, from: Int, to: Int) -> Bool {
@@ -69,9 +83,16 @@ spec fn steps_between(one: Point, other: Point) -> Int {
 }
 
 pub fn judge(square: Square) -> Ending {
-  claim (result is :resolved) == every couple in 0..4 {
-    stands_as_a_couple(square.spots[2 * couple], square.spots[2 * couple + 1])
-      and turns_left(square, couple, (couple + 1) % 4)
+  claim (result is :resolved) == every couple in couples {
+    is_paired(square, couple) and turns_left(square, couple - 1, couple % 4)
+  }
+
+  claim (result is :apart(_)) == any couple in couples { is_apart(square, couple) }
+  claim (result is :out_of_order or result is :resolved)
+    == every couple in couples { is_paired(square, couple) }
+  claim if result is :apart(listed) { listed == couples.filter(couple => is_apart(square, couple)) }
+  claim if result is :half_sashayed(listed) {
+    listed == couples.filter(couple => is_reversed(square, couple))
   }
 
   // Nobody is told that the square resolves while partners are more than a step apart.

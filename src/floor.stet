@@ -20,7 +20,10 @@ pub fn Facing.turned(self, turns: Turns) -> Facing { Facing.all[(Int(self) + tur
 
 pub fn Facing.turns_to(self, other: Facing) -> Turns { (Int(other) - Int(self) + 4) % 4 }
 
-pub data Point { x: Int, y: Int }
+// Any Int that can be negated, so that turning can't overflow.
+type Coordinate = Int where it > Int.min_value()
+
+pub data Point { x: Coordinate, y: Coordinate }
 
 pub fn Point.plus(self, other: Point) -> Point { Point { x: @x + other.x, y: @y + other.y } }
 

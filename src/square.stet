@@ -57,7 +57,16 @@ pub fn Square.squared_set() -> Square {
 pub fn Square.spot(self, dancer: Dancer) -> Spot { @spots[Int(dancer)] }
 
 pub fn Square.turned(self, turns: Turns) -> Square {
+  claim every i in 0..8 { result.spots[i] == @spots[i].turned(turns) }
+
   Square { spots: arrays.map(@spots, spot => spot.turned(turns)) }
+}
+
+pub proof fn turns_add_up(square: Square, first: Turns, second: Turns) {
+  claim identical(square.turned(first).turned(second), square.turned((first + second) % 4)) by {
+    cases first
+    cases second
+  }
 }
 
 test "dancers who overlap make no square" {

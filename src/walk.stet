@@ -1,7 +1,10 @@
 // Walks the dancers through a sequence.
+part proofs/walk
+
 import ./cue
 import ./dance { Outcome, Refusal, Step }
 import ./ending { Ending }
+import ./floor { Turns }
 import ./hands { Hand }
 import ./library { Library }
 import ./square { Dancer, Square }
@@ -23,21 +26,35 @@ fn attempt(before: Square, library: Library, spoken: Str) -> Outcome {
   dance.perform(before, understood)
 }
 
+spec fn gives(before: Square, library: Library, spoken: Str, outcome: Outcome) -> Bool {
+  attempt(before, library, spoken) returns _ and attempt(before, library, spoken) == outcome
+}
+
+spec fn are_danced(start: Square, library: Library, calls: [Text], steps: [Step]) -> Bool {
+  steps.size <= calls.size and every i in 0..steps.size {
+    gives(if i == 0 { start } else { steps[i - 1].after }, library, calls[i], :danced(steps[i]))
+  }
+}
+
+spec fn is_verdict(last: Square, library: Library, undanced: [Text], verdict: Verdict) -> Bool {
+  match verdict {
+    :stopped(refusal) => undanced.size > 0 and gives(last, library, undanced[0], :refused(refusal))
+    :finished(judged) =>
+      undanced.size == 0 and ending.judge(last) returns _ and ending.judge(last) == judged
+  }
+}
+
 pub fn walk(start: Square, library: Library, calls: [Text]) -> Walk {
   // Each step is the next call, danced from where the one before left off.
-  claim result.start == start and result.steps.size <= calls.size
-  claim every i in 0..result.steps.size {
-    attempt(square_after(start, result.steps[..i]), library, calls[i]) == :danced(result.steps[i])
-  }
+  claim result.start == start and are_danced(start, library, calls, result.steps)
 
   // The walk stops only at a call that's refused. Otherwise the ending is judged after the last.
-  claim match result.verdict {
-    :stopped(refusal) => result.steps.size < calls.size
-      and attempt(square_after(start, result.steps), library, calls[result.steps.size])
-        == :refused(refusal)
-    :finished(judged) =>
-      result.steps.size == calls.size and judged == ending.judge(square_after(start, result.steps))
-  }
+  claim is_verdict(
+    square_after(start, result.steps),
+    library,
+    calls[result.steps.size..],
+    result.verdict,
+  )
 
   var steps = List<Step>()
   for spoken in calls {
