@@ -1,5 +1,8 @@
+import random { Rng }
 import ./designator { Designator }
 import ./drawn { defined, drawn }
+import ./mainstream { mainstream }
+import ./model
 
 const lines = "G4v B4v G3v B3v / B1^ G1^ B2^ G2^"
 const trade = "from a^ b^;to bv av"
@@ -118,4 +121,107 @@ test "those who can is ambiguous if two groups want the same dancer" {
       is :refused(:ambiguous([one], [other]))
     and one.dancers() == [:boy_1, :girl_1]
     and other.dancers() == [:girl_1, :boy_2]
+}
+
+fn pick(edit rng: Rng, choices: [Str]) -> Text { copy choices[rng.below(choices.size)] }
+
+// The dancers face only north or south, so that pictures often fit, and overlap.
+fn random_square(edit rng: Rng) -> Square {
+  var labels = Dancer.all.map(dancer => dancer.label), picture = ""
+  rng.shuffle(edit labels)
+  arrows = pick(edit rng, ["^^^^^^^^", "vvvv^^^^", "^v^v^v^v", "^^vv^^vv", "vv^^vv^^", "^vv^^vv^"])
+  layout = pick(edit rng, ["xxxx/xxxx", "xx/xx/xx/xx", "xxxxxxxx", "xx/xxxx/xx"])
+  var placed = 0
+  for mark in layout.bytes {
+    if mark == '/' {
+      picture.add("/ ")
+    } else {
+      picture.add("{labels[placed]}{Char(arrows[placed])} ")
+      placed += 1
+    }
+  }
+
+  drawn(picture)
+}
+
+fn random_definition(edit rng: Rng) -> Text {
+  var definition = ""
+  for _ in 0..1 + rng.below(3) {
+    from = pick(edit rng, ["a^ b^", "a^ bv", "av b^", "bv / a^", "a^ / b^", "a^ . b^", "a^ . . bv"])
+    to = pick(edit rng, ["bv av", "b^ av", "a> / b<", "a^ / bv", "b^ a^", "a^ . b^", "a^ b^ . ."])
+    extra = pick(edit rng, ["", "", "", "mirror", "named a", "boys a", "hand left for a"])
+    definition.add("from {from};to {to};{extra};")
+  }
+
+  definition
+}
+
+test "the search agrees with trying every way" {
+  var rng = random.new(1), seen = Map<Text, Int>()
+  for _ in 0..2000 {
+    before = random_square(edit rng).turned(rng.below(4))
+    call = defined(random_definition(edit rng))
+    who: [Designator; 6] = [:everyone, :everyone, :everyone, :heads, :boys, :girls]
+    designators: List<Designator> = [who[rng.below(6)]]
+    outcome = perform(before, Cue { designators, call })
+    match model.results(before, designator.named(designators, before), call) {
+      [] => {
+        expect outcome is :refused(:no_group(_) | :no_split)
+        seen.increment("no way")
+      }
+      [(spots, hands)] => if Square.of(spots) is some(after) {
+        expect outcome == :danced(Step { after, hands })
+        seen.increment("danced")
+      } else {
+        expect outcome == :refused(:collision(square.colliding(spots)))
+        seen.increment("collision")
+      }
+      else => {
+        expect outcome is :refused(:ambiguous(_, _))
+        seen.increment("ambiguous")
+      }
+    }
+  }
+
+  expect seen.size == 4 and seen.all((_, count) => count >= 10)
+}
+
+// Tells whether each dancer mirrors the one from the opposite couple, through the middle.
+fn is_symmetric(square: Square) -> Bool {
+  every index in 0..4 { square.spots[index].turned(2) == square.spots[index + 4] }
+}
+
+test "real calls keep the square symmetric and compact, and work alike in every rotation" {
+  calls = mainstream()
+  who = ["", "", "", "Heads", "Sides", "Boys", "Girls", "Centers", "Ends", "Those Who Can"]
+  names = [
+    "Pass Thru", "Slide Thru", "Touch 1/4", "Hinge", "Trade", "Run", "Square Thru", "Veer Left",
+    "Step to a Wave", "Pass the Ocean", "Swing Thru", "Spin the Top", "Recycle", "Bend the Line",
+    "Wheel and Deal", "Circulate", "Flip the Diamond", "Extend", "U-Turn Back", "Face Left",
+  ]
+  var rng = random.new(2), danced = 0
+  for _ in 0..100 {
+    var before = Square.squared_set()
+    for _ in 0..100 {
+      spoken =
+        cue.understand("{pick(edit rng, who)} {pick(edit rng, names)}", calls) else panic("unknown")
+      outcome = perform(before, spoken)
+      turned = before.turned(rng.below(4))
+
+      // This would hold trivially of `perform`, which always turns the square the same way first.
+      match (dance_as_it_lies(turned, spoken), perform(turned, spoken)) {
+        (:refused(:ambiguous(_, _)), other) => expect other is :refused(:ambiguous(_, _))
+        (one, other) => expect one == other
+      }
+
+      expect outcome is not :refused(:collision(_))
+      :danced(step) = outcome else continue
+      expect is_symmetric(step.after)
+      expect step.after.spots.all(spot => spot.at.x.abs() <= 7 and spot.at.y.abs() <= 7)
+      before = step.after
+      danced += 1
+    }
+  }
+
+  expect danced > 1000
 }
