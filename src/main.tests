@@ -24,6 +24,10 @@ const definitions = """
     to   bv av
     hand right for a
     hand left for b
+  call Lopsided
+    from a^
+    to   a>
+    mirror
   """
 
 fn with_tool(scene: fn()) {
@@ -111,6 +115,7 @@ test "each way of stopping has its own words" with scenarios {
     ),
     ("Hi\u{1b}nge", "unknown call\n  line 2, Hi\u{fffd}nge: not in the library\n"),
     ("Centers Trade", "Centers Trade: impossible: it names nobody in this formation\n"),
+    ("Head Boys Lopsided", "as B1 (library line 24), B3 (library line 24), with a picture turned"),
     ("Muddle", "ambiguous call\n  line 2, Muddle: ambiguous: it fits in conflicting ways\n"),
     ("Muddle", "\n    either B1+G1 (library line 14), B2+G2 (library line 14), "),
     ("Muddle", "B3+G3 (library line 14), B4+G4 (library line 16)\n\n"),

@@ -29,6 +29,14 @@ fn way_text(way: Way) -> Text {
     .join(", ")
 }
 
+fn rivals_text(one: Way, other: Way) -> Text {
+  if way_text(one) == way_text(other) {
+    "    as {way_text(one)}, with a picture turned or mirrored differently"
+  } else {
+    "    either {way_text(one)}\n    or     {way_text(other)}"
+  }
+}
+
 fn refusal_text(refusal: Refusal) -> Text {
   match refusal {
     :unknown => "not in the library"
@@ -36,7 +44,7 @@ fn refusal_text(refusal: Refusal) -> Text {
     :no_group(dancers) => "impossible: no starting arrangement fits {labels(dancers)}"
     :no_split => "impossible: the groups that fit can't all dance at once"
     :collision(dancers) => "impossible: {labels(dancers)} would collide"
-    :ambiguous(one, other) => "ambiguous: it fits in conflicting ways\n    either {way_text(one)}\n    or     {way_text(other)}"
+    :ambiguous(one, other) => "ambiguous: it fits in conflicting ways\n{rivals_text(one, other)}"
   }
 }
 
