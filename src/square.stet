@@ -1,5 +1,4 @@
 // The eight dancers, and where they stand.
-import arrays
 import ./floor { Spot, Turns }
 
 pub type Part = boy | girl
@@ -59,7 +58,9 @@ pub fn Square.spot(self, dancer: Dancer) -> Spot { @spots[Int(dancer)] }
 pub fn Square.turned(self, turns: Turns) -> Square {
   claim every i in 0..8 { result.spots[i] == @spots[i].turned(turns) }
 
-  Square { spots: arrays.map(@spots, spot => spot.turned(turns)) }
+  var spots = @spots
+  for index in 0..8 { spots[index] = @spots[index].turned(turns) }
+  Square { spots }
 }
 
 pub proof fn turns_add_up(square: Square, first: Turns, second: Turns) {
