@@ -1,0 +1,44 @@
+#!/bin/sh
+# Runs the built program, $PROGRAM, on the examples and on large files.
+set -eu
+examples=$(dirname "$0")/../examples
+
+# Runs the program, saves what it prints in the files out and err, and checks its exit code.
+expect_exit() {
+  expected=$1
+  shift
+  code=0
+  "$PROGRAM" "$@" > out 2> err || code=$?
+  [ "$code" = "$expected" ] || { echo "$*: expected $expected, but got $code: $(cat err)"; exit 1; }
+}
+
+expect_line() {
+  grep -qxF -- "$1" out || { echo "expected '$1', but got: $(tail out)"; exit 1; }
+}
+
+expect_exit 1 "$examples/calls.txt" "$examples/sequences.txt"
+diff "$(dirname "$0")/examples.out" out
+
+expect_exit 2 "$examples/calls.txt" missing
+
+# Many sequences.
+awk 'BEGIN { for (i = 0; i < 10000; i++)
+  print "sequence\nHeads Square Thru\nSwing Thru\nGirls Circulate\nBoys Trade\nBoys Run\nBend the Line\nAllemande Left" }' > many
+expect_exit 0 "$examples/calls.txt" < many
+expect_line '10,000 sequences checked, 0 with problems'
+
+# One long sequence.
+awk 'BEGIN { print "sequence Long"; for (i = 0; i < 100000; i++) print "Heads Right and Left Thru" }' > long
+expect_exit 0 "$examples/calls.txt" long
+expect_line 'Long (line 1): resolves'
+
+# Each boy fits in 300 ways, and the girls only in threes, so the search has to give up on a dead
+# end without trying it again for every combination of the boys.
+cp "$examples/calls.txt" crowded
+awk 'BEGIN {
+  print "call Line Up\nfrom a> b< c> d< / e> f< g> h<\nto a^ f^ e^ b^ gv dv cv hv"
+  print "call Crowd\nfrom a^ b^ cv\nto a^ b^ cv\ngirls a b c"
+  for (i = 0; i < 300; i++) { gaps = gaps " ."; print "from a^\nto a^" gaps "\nboys a" }
+}' >> crowded
+printf 'sequence\nHeads Square Thru\nLine Up\nCrowd\n' | expect_exit 1 crowded
+expect_line "  line 4, Crowd: impossible: the groups that fit can't all dance at once"
