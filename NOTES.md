@@ -12,3 +12,16 @@
 4. Checking stops at a sequence's first impossible call, and not before.
 5. A sequence is said to resolve only if every dancer is beside their partner and the couples are in order.
 6. A dancer who ends one call with a hand and starts the next with the same hand is reported, and nobody else is.
+
+## Other rules that a caller would notice
+- From a squared set, if the heads or the sides face in and can't dance a call where they stand, they step into the middle for it. They step back out only if they end in the middle box, facing toward or away from where they came from.
+- The square always closes up, so a `from` picture that needs a wholly empty row or column between dancers never fits.
+- Room is made only for a group that changes shape. Dancers who walk onto each other, even by half a step, collide, and the call is impossible. Only where dancers end is checked, and not their paths.
+- Two ways conflict if they end with any dancer on another spot, facing another way, or having started or ended with another hand. A way that collides still counts as a way. A group that would leave other dancers stranded doesn't.
+- With "those who can", everyone who is in a group that fits has to dance. If they can't all do so at once, the call is ambiguous, and if nobody can, it's impossible.
+- The centers are the box or the line of four in the middle, or in a line of eight, the middle two of each half. The ends are the other four. Where there's no such shape, as in a squared set, a call for either is impossible.
+- Heads and sides are always the original ones, couples 1 and 3 and couples 2 and 4.
+- These are understood too: head, side, men, gents, ladies, women, center, centre, centres, end, outsides, all, everyone and everybody. A name in the library wins over such a word, so "Head Ladies Chain" is "Ladies Chain" for the heads.
+- A hand used twice running doesn't stop the checking. It's only looked for between calls, and not within one.
+- Couples who stand one behind another on a line through the middle are out of order.
+- A mistake in either file, including a sequence with no calls or a file with no sequences, is reported with its line, and then nothing is checked. Files have to be UTF-8.
