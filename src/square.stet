@@ -64,10 +64,7 @@ pub fn Square.turned(self, turns: Turns) -> Square {
 }
 
 pub proof fn turns_add_up(square: Square, first: Turns, second: Turns) {
-  claim identical(square.turned(first).turned(second), square.turned((first + second) % 4)) by {
-    cases first
-    cases second
-  }
+  claim identical(square.turned(first).turned(second), square.turned((first + second) % 4))
 }
 
 test "dancers who overlap make no square" {

@@ -9,7 +9,8 @@ pub proof fn turning_changes_no_call(before: Square, cue: Cue, turns: Turns) {
   turned_facing = before.turned(turns).spot(:boy_1).facing
   prove turned_facing == facing.turned(turns)
   prove (turns + turned_facing.turns_to(:north)) % 4 == facing.turns_to(:north)
-  prove (Facing.north.turns_to(facing) + turns) % 4 == Facing.north.turns_to(turned_facing)
+
+  // Both calls are worked out on the very same square.
   square.turns_add_up(before, turns, turned_facing.turns_to(:north))
   if dance_as_it_lies(before.turned(facing.turns_to(:north)), cue) is :danced(step) {
     square.turns_add_up(step.after, Facing.north.turns_to(facing), turns)

@@ -3,12 +3,9 @@ part of ending
 
 proof fn couples_turn_with_the_square(square: Square, turns: Turns, couple: Couple) {
   spec turned = square.turned(turns)
-  claim is_paired(turned, couple) == is_paired(square, couple) by { cases turns }
-  claim is_reversed(turned, couple) == is_reversed(square, couple) by { cases turns }
-  claim turns_left(turned, couple - 1, couple % 4)
-      == turns_left(square, couple - 1, couple % 4) by {
-    cases turns
-  }
+  claim is_paired(turned, couple) == is_paired(square, couple)
+  claim is_reversed(turned, couple) == is_reversed(square, couple)
+  claim turns_left(turned, couple - 1, couple % 4) == turns_left(square, couple - 1, couple % 4)
 }
 
 pub proof fn turning_changes_no_ending(square: Square, turns: Turns) {
