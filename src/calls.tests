@@ -1,0 +1,117 @@
+// Dances the calls of the example library. The endings come from what each call means to a dancer.
+import ./drawn { drawn }
+import ./mainstream { called, mainstream }
+import ./square { Square }
+import ./walk
+
+// Dances calls that have commas between them, in each rotation of the square.
+fn expect_ending(from: Str, calls: Str, to: Str) {
+  turns = each(0..4)
+  result =
+    walk.walk(drawn(from).turned(turns), mainstream(), calls.split(',').map(call => copy call))
+  expect result.verdict is :finished(_)
+  expect result.square_after(result.steps.size) == drawn(to).turned(turns)
+}
+
+const home = "G3v B3v / B4> . . G2< / G4> . . B2< / B1^ G1^"
+const lines = "G4v B4v G3v B3v / B1^ G1^ B2^ G2^"
+const eight_chain = "G4v B4v / B1^ G1^ / G3v B3v / B2^ G2^"
+const double_pass_thru = "G4v B4v / G3v B3v / B1^ G1^ / B2^ G2^"
+const right_two_faced = "B1^ G1^ G4v B4v / B2^ G2^ G3v B3v"
+const left_two_faced = "G4v B4v B1^ G1^ / G3v B3v B2^ G2^"
+
+test "Face Right turns each dancer a quarter, on the spot" {
+  expect_ending(home, "Face Right", "G3< B3< / B4v . . G2^ / G4v . . B2^ / B1> G1>")
+}
+
+test "Partner Trade leaves a couple facing the other way, on each other's spots" {
+  expect_ending(lines, "Partner Trade", "B4^ G4^ B3^ G3^ / G1v B1v G2v B2v")
+}
+
+test "Zoom puts the leaders behind the trailers" {
+  expect_ending(double_pass_thru, "Zoom", "G3v B3v / G4v B4v / B2^ G2^ / B1^ G1^")
+}
+
+test "Veer Right ends in two-faced lines, with left shoulders together" {
+  expect_ending(eight_chain, "Veer Right", left_two_faced)
+}
+
+test "Double Pass Thru passes two dancers, and the leaders still lead" {
+  expect_ending(double_pass_thru, "Double Pass Thru", "B1^ G1^ / B2^ G2^ / G4v B4v / G3v B3v")
+}
+
+test "Box Circulate moves each dancer one place around their own box" {
+  (from, to) = each(
+    ("B1^ G4v G1^ B4v / B2^ G3v G2^ B3v", "B2^ B1v G2^ G1v / G3^ G4v B3^ B4v"),
+    ("G4v B1^ B4v G1^ / G3v B2^ B3v G2^", "B1v B2^ G1v G2^ / G4v G3^ B4v B3^"),
+  )
+  expect_ending(from, each("Box Circulate", "Split Circulate"), to)
+}
+
+test "Diamond Circulate swaps the points and the centers" {
+  (from, to) = each(
+    ("B1> . B2> / G1^ G2v G4^ G3v / B4< . B3<", "G1> . G4> / B4^ B1v B3^ B2v / G2< . G3<"),
+    ("B1< . B2< / G1v G2^ G4v G3^ / B4> . B3>", "G2< . G3< / B1v B4^ B2v B3^ / G1> . G4>"),
+  )
+  expect_ending(from, "Diamond Circulate", to)
+}
+
+test "Couples Circulate moves each couple one place, and the ends stay ends" {
+  (from, to) = each(
+    (right_two_faced, "B2^ G2^ G1v B1v / B3^ G3^ G4v B4v"),
+    (left_two_faced, "G1v B1v B2^ G2^ / G4v B4v B3^ G3^"),
+  )
+  expect_ending(from, "Couples Circulate", to)
+}
+
+test "Ferris Wheel brings the couples who faced in to the middle" {
+  (from, to) = each(
+    (right_two_faced, "G1v B1v / G2v B2v / B4^ G4^ / B3^ G3^"),
+    (left_two_faced, "G1v B1v / G2v B2v / B4^ G4^ / B3^ G3^"),
+  )
+  expect_ending(from, "Ferris Wheel", to)
+}
+
+test "Separate Around One to a Line ends between the dancers who stood still" {
+  (who, to) = each(
+    ("Heads", "B4> G2< / B1> G1< / G3> B3< / G4> B2<"),
+    ("Sides", "G3v G2v B4v B3v / B1^ B2^ G4^ G1^"),
+  )
+  expect_ending(home, "{who} Pass Thru,{who} Separate Around One to a Line", to)
+}
+
+test "Half Sashay swaps partners without turning them" {
+  expect_ending(lines, "Half Sashay", "B4v G4v B3v G3v / G1^ B1^ G2^ B2^")
+}
+
+fn square_after(calls: Str) -> Square {
+  result = called(calls)
+  expect result.verdict is :finished(_)
+  result.square_after(result.steps.size)
+}
+
+// A slip in one definition shows up as a disagreement with the others.
+test "calls that mean the same end alike" {
+  box = "Heads Square Thru"
+  waves = "{box},Step to a Wave"
+  (start, one, other) = each(
+    (box, "Face Right,Face Right", "U-Turn Back"),
+    (box, "Face Right,Face Left", "Dosado"),
+    (box, "Partner Trade", "California Twirl"),
+    (box, "Partner Trade", "Half Sashay,U-Turn Back"),
+    (box, "Slide Thru", "Star Thru"),
+    (box, "Slide Thru", "Pass Thru,Boys Face Right,Girls Face Left"),
+    (box, "Veer Right,Wheel and Deal", "Right and Left Thru"),
+    (box, "Veer Right,Ferris Wheel", "Veer Left,Ferris Wheel"),
+    (box, "Veer Left,Couples Circulate", "Veer Left,Ends Circulate,Centers Circulate"),
+    ("Heads Star Thru", "Zoom,Zoom", "Face Left,Face Right"),
+    ("Heads Star Thru", "Double Pass Thru", "Centers Pass Thru,Pass Thru,Centers Pass Thru"),
+    (
+      waves,
+      "Split Circulate,Split Circulate,Split Circulate,Split Circulate",
+      "Face Left,Face Right",
+    ),
+    (waves, "Hinge,Hinge", "Trade"),
+  )
+  expect square_after("{start},{one}") == square_after("{start},{other}")
+}
