@@ -39,8 +39,15 @@ pub fn Point.turned(self, turns: Turns) -> Point {
   }
 }
 
+// Tells whether there's a whole step between two places, one way or the other.
+pub spec fn are_clear(one: Point, other: Point) -> Bool {
+  one.x - other.x >= 2 or other.x - one.x >= 2 or one.y - other.y >= 2 or other.y - one.y >= 2
+}
+
 // A dancer takes up one step each way, so two can bump without being on the very same point.
 pub fn Point.overlaps(self, other: Point) -> Bool {
+  claim result == not are_clear(self, other)
+
   (@x - other.x).abs() < step and (@y - other.y).abs() < step
 }
 

@@ -17,14 +17,22 @@ pub table Dancer | label: Str | part: Part | couple: Int {
 // A spot for each dancer, in the order of `Dancer.all`.
 pub type Spots = [Spot; 8]
 
+pub spec fn collides(spots: Spots, dancer: Dancer) -> Bool {
+  any other in Dancer.all {
+    other != dancer and not floor.are_clear(spots[Int(other)].at, spots[Int(dancer)].at)
+  }
+}
+
 pub type Square { pub readonly spots: Spots }
-  // No two dancers are ever in the same place.
+  // No two dancers are ever in the same place, or within half a step of it.
   claim every i in 0..8 {
-    every j in 0..i { @spots[i].at != @spots[j].at }
+    every j in 0..i { floor.are_clear(@spots[i].at, @spots[j].at) }
   }
 
 // Returns the dancers who overlap somebody else.
 pub fn colliding(spots: Spots) -> List<Dancer> {
+  claim every dancer: Dancer { result.has(dancer) == collides(spots, dancer) }
+
   Dancer.all.filter(dancer => {
     Dancer.all.any(
       other => other != dancer and spots[Int(other)].at.overlaps(spots[Int(dancer)].at)
@@ -34,6 +42,9 @@ pub fn colliding(spots: Spots) -> List<Dancer> {
 
 // Returns none if any dancers collide.
 pub fn Square.of(spots: Spots) -> Square? {
+  claim (result is none) == any dancer in Dancer.all { collides(spots, dancer) }
+  claim if result is some(square) { square.spots == spots }
+
   if colliding(spots).is_empty() { Square { spots } } else { none }
 }
 
