@@ -1,4 +1,6 @@
 // Finds the groups of dancers who stand as one of a call's arrangements does, in any rotation.
+part rules/groups, proofs/groups
+
 import ./arrangement { Arrangement, Role }
 import ./floor { Point, Spot, Turns }
 import ./hands { Hands }
@@ -19,14 +21,22 @@ pub fn Group.has(self, dancer: Dancer) -> Bool { @moves.any(move => move.dancer 
 // How a picture is laid on the floor.
 data Placement { turns: Turns, middle: Point }
 
-fn Placement.point(self, point: Point) -> Point { point.turned(@turns).plus(@middle) }
+fn Placement.point(self, point: Point) -> Point {
+  claim result.x == @x_of(point) and result.y == @y_of(point)
+
+  point.turned(@turns).plus(@middle)
+}
 
 fn Placement.spot(self, spot: Spot) -> Spot {
+  claim every other: Spot { @lays(spot, other) == (other == result) }
+
   Spot { at: @point(spot.at), facing: spot.facing.turned(@turns) }
 }
 
 // Returns the only placement that lays a spot of the picture on this spot of the floor.
 fn placement_onto(in_picture: Spot, on_floor: Spot) -> Placement {
+  claim every other: Placement { other.lays(in_picture, on_floor) == (other == result) }
+
   turns = in_picture.facing.turns_to(on_floor.facing)
   Placement { turns, middle: on_floor.at.minus(in_picture.at.turned(turns)) }
 }
@@ -41,6 +51,11 @@ fn group_at(
   arrangement: Arrangement,
   placement: Placement,
 ) -> Group? {
+  claim (result is not none) == fits(square, named, arrangement, placement)
+  claim if result is some(group) {
+    group.line == arrangement.line and gives(square, named, arrangement, placement, group.moves)
+  }
+
   var moves = List<Move>()
   for role in arrangement.roles {
     start = placement.spot(role.start)
@@ -62,9 +77,39 @@ fn group_at(
 // The groups may overlap. One that fits again with the same moves, as a symmetric picture does
 // when it's upside down, is listed only once.
 pub fn find(square: Square, named: [Dancer], call: Call) -> List<Group> {
+  // Each group is one of the call's pictures, laid somewhere on the floor.
+  claim every group in result {
+    any arrangement in call.arrangements {
+      group.line == arrangement.line
+        and any placement: Placement { gives(square, named, arrangement, placement, group.moves) }
+    }
+  }
+
+  // Wherever a picture fits, in whichever rotation, that group is found.
+  claim every arrangement in call.arrangements {
+    every placement: Placement {
+      if fits(square, named, arrangement, placement) {
+        any group in result { gives(square, named, arrangement, placement, group.moves) }
+      }
+    }
+  }
+
   var groups = List<Group>(), seen = Set<List<Move>>()
-  for arrangement in call.arrangements {
-    for spot in square.spots {
+  for index, arrangement in call.arrangements {
+    invariant every moves in seen {
+      any group in groups { group.moves == moves }
+    }
+
+    invariant every done in call.arrangements[..index] { has_all(square, named, done, 8, groups) }
+
+    for at, spot in square.spots {
+      invariant every moves in seen {
+        any group in groups { group.moves == moves }
+      }
+
+      invariant every done in call.arrangements[..index] { has_all(square, named, done, 8, groups) }
+      invariant has_all(square, named, arrangement, at, groups)
+
       placement = placement_onto(arrangement.roles[0].start, spot)
       if group_at(square, named, arrangement, placement) is some(group) and seen.add(group.moves) {
         groups.push(group)
