@@ -1,5 +1,5 @@
 // Dances one call.
-part proofs/dance
+part rules/dance, proofs/dance, proofs/search
 
 import ./breathing
 import ./cue { Cue }
@@ -39,21 +39,53 @@ fn effect_of(before: Square, way: Way) -> Effect {
   Effect { spots: breathing.move(before, way), hands }
 }
 
+// Whether each dancer is in a group that has been chosen, in the order of `Dancer.all`.
+type Taken = [Bool; 8]
+
+fn with_group(taken: Taken, group: Group) -> Taken {
+  claim every dancer: Dancer {
+    result[Int(dancer)] == (taken[Int(dancer)] or group.has(dancer))
+  }
+
+  var more = taken
+  for move in group.moves { more[Int(move.dancer)] = true }
+  more
+}
+
+fn is_free(taken: Taken, group: Group) -> Bool {
+  claim result == every dancer in Dancer.all { not (group.has(dancer) and taken[Int(dancer)]) }
+
+  group.moves.all(move => not taken[Int(move.dancer)])
+}
+
 // A search for the ways to dance a call. It ends at the first two that conflict.
 type Search {
   chosen: Way = [],
   first: (Way, Effect)? = none,
   rival: Way? = none,
-  // Sets of dancers, a bit for each, whose groups leave no way to take in the rest.
-  dead_ends: Set<Int> = Set(),
+  // Sets of dancers whose groups leave no way to take in the rest.
+  dead_ends: Set<Taken> = Set(),
 }
 
-fn bit_of(dancer: Dancer) -> Int { 1 << Int(dancer) }
-
-fn bits_of(group: Group) -> Int { group.moves.sum(move => bit_of(move.dancer)) }
-
 fn Search.note_way(edit self, before: Square) {
+  claim identical(@chosen, old @chosen) and identical(@dead_ends, old @dead_ends)
+  claim if (old @first) is none {
+    @rival == old @rival
+      and @first is some((way, effect))
+      and way == @chosen
+      and has_effect(before, way, effect)
+  }
+
+  claim if (old @first) is some((way, effect)) {
+    @first == old @first
+      and if has_effect(before, way, effect) {
+        (@rival == old @rival and has_effect(before, @chosen, effect))
+          or (@rival == @chosen and conflict(before, way, @chosen))
+      }
+  }
+
   effect = effect_of(before, @chosen)
+  prove has_effect(before, @chosen, effect)
   match @first {
     none => @first = (@chosen, effect)
     some((_, first_effect)) => if effect != first_effect { @rival = @chosen }
@@ -67,20 +99,71 @@ fn Search.extend(
   before: Square,
   dancing: [Dancer],
   fitting: [Group],
-  taken: Int,
+  taken: Taken,
 ) -> Bool {
-  next = dancing.first_where(dancer => (taken & bit_of(dancer)) == 0) else {
+  proved require @rival is none and @is_sound(before, dancing, fitting)
+  proved require are_dead_ends(@dead_ends, dancing, fitting)
+  proved require can_go_together(@chosen, dancing, fitting)
+  proved require every dancer: Dancer { taken[Int(dancer)] == is_in(dancer, @chosen) }
+  claim @chosen == old @chosen
+  claim @is_sound(before, dancing, fitting)
+  claim are_dead_ends(@dead_ends, dancing, fitting)
+  claim if (old @first) is not none { @first == old @first }
+  claim if @rival is not none { result }
+  claim every way: Way {
+    if is_way(way, dancing, fitting) and respects(way, taken) { result }
+  }
+
+  claim every way: Way {
+    if is_way(way, dancing, fitting) and includes(way, @chosen) { @has_met(before, way) }
+  }
+
+  next = dancing.first_where(dancer => not taken[Int(dancer)]) else {
     @note_way(before)
+    prove every way: Way {
+      if is_way(way, dancing, fitting) and includes(way, @chosen) { are_same_groups(@chosen, way) }
+    } by {
+      full_way_is_whole(way, @chosen, dancing, fitting)
+    }
+
     return true
+  }
+
+  prove every way: Way {
+    if is_way(way, dancing, fitting) and includes(way, @chosen) { respects(way, taken) }
+  } by {
+    chosen_are_respected(way, @chosen, taken)
   }
 
   if @dead_ends.has(taken) { return false }
 
   var has_way = false
-  for group in fitting {
-    if not group.has(next) or (taken & bits_of(group)) != 0 { continue }
+  for at, group in fitting {
+    invariant @chosen == old @chosen and @rival is none
+    invariant @is_sound(before, dancing, fitting)
+    invariant are_dead_ends(@dead_ends, dancing, fitting)
+    invariant if (old @first) is not none { @first == old @first }
+    invariant every way: Way {
+      if is_way(way, dancing, fitting)
+          and respects(way, taken)
+          and uses_one_of(way, next, fitting, at) {
+        has_way and if includes(way, @chosen) { @has_met(before, way) }
+      }
+    }
+
+    if not group.has(next) or not is_free(taken, group) { continue }
+    more = with_group(taken, group)
+    proof one_more_goes_together(@chosen, group, dancing, fitting)
+    prove every way: Way {
+      if is_way(way, dancing, fitting) and respects(way, taken) and way.has(group) {
+        respects(way, more)
+      }
+    } by {
+      one_more_is_respected(way, group, taken, more)
+    }
+
     @chosen.push(group)
-    if @extend(before, dancing, fitting, taken | bits_of(group)) { has_way = true }
+    if @extend(before, dancing, fitting, more) { has_way = true }
     _ = @chosen.pop()
     if @rival is not none { break }
   }
@@ -91,10 +174,12 @@ fn Search.extend(
 
 // If those who can dance can't all do so at once, then two of their groups want the same dancer.
 fn rivalry(fitting: [Group]) -> Refusal {
+  claim want_the_same_dancer(result, fitting)
+
   for index, one in fitting {
     for other in fitting[index + 1..] {
-      is_overlapping = (bits_of(one) & bits_of(other)) != 0
-      if is_overlapping and bits_of(one) != bits_of(other) { return :ambiguous([one], [other]) }
+      is_overlapping = one.moves.any(move => other.has(move.dancer))
+      if is_overlapping and one.dancers() != other.dancers() { return :ambiguous([one], [other]) }
     }
   }
 
@@ -102,6 +187,8 @@ fn rivalry(fitting: [Group]) -> Refusal {
 }
 
 fn dance_in_place(before: Square, named: [Dancer], cue: Cue) -> Outcome {
+  claim is_due_in_place(before, named, cue, result)
+
   fitting = groups.find(before, named, cue.call)
   able = named.filter(dancer => fitting.any(group => group.has(dancer)))
   if able.is_empty() or (able.size < named.size and not cue.those_who_can) {
@@ -109,7 +196,7 @@ fn dance_in_place(before: Square, named: [Dancer], cue: Cue) -> Outcome {
   }
 
   var search = Search {}
-  _ = search.extend(before, able, fitting, 0)
+  _ = search.extend(before, able, fitting, [false; 8])
   (way, effect) =
     search.first else return :refused(if cue.those_who_can { rivalry(fitting) } else { :no_split })
 
