@@ -31,6 +31,18 @@ pub type Outcome = danced(Step) | refused(Refusal)
 data Effect { spots: Spots, hands: [Hands; 8] }
 
 fn effect_of(before: Square, way: Way) -> Effect {
+  // Each dancer uses the hands of their own move, and one who stands out uses none.
+  claim every dancer: Dancer {
+    hands = result.hands[Int(dancer)]
+    if is_in(dancer, way) {
+      any group in way {
+        any move in group.moves { move.dancer == dancer and move.hands == hands }
+      }
+    } else {
+      hands == Hands {}
+    }
+  }
+
   var hands = [Hands {}; 8]
   for group in way {
     for move in group.moves { hands[Int(move.dancer)] = move.hands }
@@ -208,6 +220,12 @@ fn dance_in_place(before: Square, named: [Dancer], cue: Cue) -> Outcome {
 
 // Returns none if the named dancers can't step into the middle.
 fn dance_in_the_middle(before: Square, named: [Dancer], cue: Cue) -> Outcome? {
+  claim match stepping.step_in(before, named) {
+    some(middle) =>
+      result is some(outcome) and is_due_in_the_middle(before, middle, named, cue, outcome)
+    none => result is none
+  }
+
   outcome = dance_in_place(try stepping.step_in(before, named), named, cue)
   :danced(step) = outcome else return outcome
   after = stepping.step_out(step.after, named, before.spot(named[0]).facing) else step.after
@@ -215,6 +233,8 @@ fn dance_in_the_middle(before: Square, named: [Dancer], cue: Cue) -> Outcome? {
 }
 
 fn dance_as_it_lies(before: Square, cue: Cue) -> Outcome {
+  claim is_due_as_it_lies(before, designator.named(cue.designators, before), cue, result)
+
   named = designator.named(cue.designators, before)
   if named.is_empty() { return :refused(:nobody) }
 
@@ -234,6 +254,15 @@ pub fn Outcome.turned(self, turns: Turns) -> Outcome {
 // Every call is worked out with the square turned so that boy 1 faces north. So whatever the
 // matching and the breathing do, the way that the square lies in the hall can't affect them.
 pub fn perform(before: Square, cue: Cue) -> Outcome {
+  spec to_north = before.spot(:boy_1).facing.turns_to(:north)
+  spec upright = before.turned(to_north)
+  claim is_due_as_it_lies(
+    upright,
+    designator.named(cue.designators, upright),
+    cue,
+    result.turned(to_north),
+  )
+
   facing = before.spot(:boy_1).facing
   dance_as_it_lies(before.turned(facing.turns_to(:north)), cue)
     .turned(Facing.north.turns_to(facing))

@@ -1,5 +1,7 @@
 // From a squared set, the heads or the sides step into the middle to work with each other. They
 // step back out if the call leaves them facing the walls that they came from.
+part rules/stepping, proofs/stepping
+
 import ./floor { Facing, Point, Spot, step }
 import ./square { Dancer, Square }
 
@@ -9,6 +11,8 @@ fn is_parallel(one: Facing, other: Facing) -> Bool { one.turns_to(other) % 2 == 
 
 // Turns the floor so that `facing` is north, and returns the distances from the middle.
 fn reach(at: Point, facing: Facing) -> (Int, Int) {
+  claim result.0 == across(at, facing).abs() and result.1 == along(at, facing).abs()
+
   turned = at.turned(facing.turns_to(:north))
   (turned.x.abs(), turned.y.abs())
 }
@@ -18,35 +22,75 @@ fn is_facing_in_from_outside(spot: Spot) -> Bool {
     and reach(spot.at.plus(ahead(spot.facing, step)), spot.facing) == (1, 1)
 }
 
+// Returns where one dancer stands once the named ones have stepped in.
+fn stepped_in(spot: Spot, is_named: Bool, entry: Facing) -> Spot? {
+  claim (result is not none) == is_ready(spot, is_named, entry)
+  claim if result is some(inside) { is_a_step(inside, spot, is_named, entry) }
+
+  if not is_named {
+    return if reach(spot.at, entry) == (3, 1) { spot } else { none }
+  }
+
+  if not is_parallel(spot.facing, entry) or not is_facing_in_from_outside(spot) { return none }
+  Spot { ..spot, at: spot.at.plus(ahead(spot.facing, step)) }
+}
+
 // Returns none unless the named dancers face each other across a squared set.
 pub fn step_in(square: Square, named: [Dancer]) -> Square? {
+  claim (result is not none) == may_step_in(square, named)
+  claim if result is some(inside) {
+    are_a_step_apart(inside, square, named, square.spot(named[0]).facing)
+  }
+
   if named.size != 4 { return none }
 
   entry = square.spot(named[0]).facing
   var spots = square.spots
-  for dancer in Dancer.all {
-    spot = square.spot(dancer)
-    if named.has(dancer) {
-      if not is_parallel(spot.facing, entry) or not is_facing_in_from_outside(spot) { return none }
-      spots[Int(dancer)].at = spot.at.plus(ahead(spot.facing, step))
-    } else if reach(spot.at, entry) != (3, 1) {
-      return none
+  for at, dancer in Dancer.all {
+    invariant every i in 0..at {
+      is_ready(square.spots[i], named.has(Dancer.all[i]), entry)
+        and is_a_step(spots[i], square.spots[i], named.has(Dancer.all[i]), entry)
     }
+
+    spots[at] = try stepped_in(square.spot(dancer), named.has(dancer), entry)
   }
 
+  proof nobody_collides_stepping_in(square, spots, named, entry)
   Square.of(spots)
+}
+
+// Returns where a named dancer stands after stepping out.
+fn stepped_out(spot: Spot, entry: Facing) -> Spot? {
+  claim every outside: Spot { is_a_step(spot, outside, true, entry) == (result == outside) }
+
+  if not is_parallel(spot.facing, entry) or reach(spot.at, entry) != (1, 1) { return none }
+
+  is_on_far_side = spot.at.turned(entry.turns_to(:north)).y > 0
+  Spot { ..spot, at: spot.at.plus(ahead(entry, if is_on_far_side { step } else { -step })) }
 }
 
 // `entry` is the way that one of the named dancers faced as they stepped in. Returns none if they
 // stay in the middle.
 pub fn step_out(square: Square, named: [Dancer], entry: Facing) -> Square? {
-  var spots = square.spots
-  for dancer in named {
-    spot = square.spot(dancer)
-    if not is_parallel(spot.facing, entry) or reach(spot.at, entry) != (1, 1) { return none }
+  claim if result is some(outside) { are_a_step_apart(square, outside, named, entry) }
+  claim every outside: Square {
+    if are_a_step_apart(square, outside, named, entry) { result is not none }
+  }
 
-    is_on_far_side = spot.at.turned(entry.turns_to(:north)).y > 0
-    spots[Int(dancer)].at = spot.at.plus(ahead(entry, if is_on_far_side { step } else { -step }))
+  var spots = square.spots
+  for at, dancer in Dancer.all {
+    invariant every i in at..8 { spots[i] == square.spots[i] }
+    invariant every i in 0..at {
+      is_a_step(square.spots[i], spots[i], named.has(Dancer.all[i]), entry)
+    }
+
+    invariant every outside: Square {
+      if are_a_step_apart(square, outside, named, entry) {
+        every i in 0..at { spots[i] == outside.spots[i] }
+      }
+    }
+
+    if named.has(dancer) { spots[at] = try stepped_out(square.spot(dancer), entry) }
   }
 
   Square.of(spots)

@@ -103,3 +103,36 @@ spec fn is_due_in_place(before: Square, named: [Dancer], cue: Cue, outcome: Outc
   groups.find(before, named, cue.call) returns _
     and is_due(before, named, groups.find(before, named, cue.call), cue.those_who_can, outcome)
 }
+
+// The named dancers dance in the middle, and then step back out if they can.
+spec fn is_due_in_the_middle(
+  before: Square,
+  middle: Square,
+  named: [Dancer],
+  cue: Cue,
+  outcome: Outcome,
+) -> Bool {
+  :danced(step) = outcome else return is_due_in_place(middle, named, cue, outcome)
+  entry = before.spots[Int(named[0])].facing
+  any inside: Square {
+    is_due_in_place(middle, named, cue, :danced(Step { after: inside, hands: step.hands }))
+      and stepping.step_out(inside, named, entry) returns _
+      and step.after == (stepping.step_out(inside, named, entry) else inside)
+  }
+}
+
+// Dancers step into the middle only if there's no way to dance the call where they stand.
+spec fn is_due_as_it_lies(before: Square, named: [Dancer], cue: Cue, outcome: Outcome) -> Bool {
+  if named.size == 0 { return outcome is :refused(:nobody) }
+  any in_place: Outcome {
+    is_due_in_place(before, named, cue, in_place)
+      and if in_place is :refused(:no_group(_) | :no_split) {
+        stepping.step_in(before, named) returns _ and match stepping.step_in(before, named) {
+          some(middle) => is_due_in_the_middle(before, middle, named, cue, outcome)
+          none => outcome == in_place
+        }
+      } else {
+        outcome == in_place
+      }
+  }
+}
