@@ -53,17 +53,20 @@ fn shared_growth(lanes: [Lane], span: Span) -> Int {
 }
 
 // Returns how far a span that's wholly above the middle has to go, to leave room for itself and for
-// each lane that's nearer the middle.
+// each lane that's nearer the middle. It also keeps ahead of a lane like it that's only half a step
+// nearer, so that dancers who stand still never pass each other.
 fn push_up(lanes: [Lane], span: Span) -> Int {
-  var room = 0
+  var room = 0, to_keep_ahead = 0
   for inner in lanes {
     if 0 < inner.span.high <= span.low {
       inner_push = if inner.span.low >= 0 { push_up(lanes, inner.span) } else { 0 }
       room = max(room, inner_push + inner.growth)
+    } else if span.low > 0 and inner.span == (Span { low: span.low - 1, high: span.high - 1 }) {
+      to_keep_ahead = push_up(lanes, inner.span)
     }
   }
 
-  room + shared_growth(lanes, span)
+  max(room + shared_growth(lanes, span), to_keep_ahead)
 }
 
 // A lane that lies across the middle stays where it is.

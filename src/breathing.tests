@@ -55,3 +55,11 @@ test "a formation with dancers on half steps keeps its shape" {
     "B1< . B2< / G1v G2^ G4v G3^ / B4> . B3>",
   )
 }
+
+test "a dancer who stands still isn't overtaken by one who's half a step nearer the middle" {
+  turns = each(0..4)
+  before = drawn(". . B1> / G2v B2> / G1^ G3v / B4< G4^ / B3< . .").turned(turns)
+  spots = move(before, groups.find(before, Dancer.all, defined("from bv / a^;to a^ bv;girls a b")))
+  boys: [Dancer; 4] = [:boy_3, :boy_4, :boy_2, :boy_1]
+  expect boys.map(boy => spots[Int(boy)].at.turned((4 - turns) % 4).x) == [-3, -2, 2, 3]
+}
