@@ -15,7 +15,10 @@ pub data Role {
   is_named: Bool = true,
 }
 
-pub data Arrangement { line: Int, roles: List<Role>, gaps: List<Point> } where roles.size > 0
+pub data Arrangement { line: Int, roles: List<Role>, gaps: List<Point> }
+  where roles.size > 0 and every i in 0..roles.size {
+    every j in 0..i { roles[j].start.at != roles[i].start.at }
+  }
 
 fn mirrored_point(point: Point) -> Point { Point { x: -point.x, y: point.y } }
 

@@ -3,8 +3,10 @@
 //
 // East-west and north-south are worked out separately, and always from the middle outward, so that
 // no direction is treated differently from another.
+part rules/breathing, proofs/making_room, proofs/closing_up
+
 import ./floor { Point, step }
-import ./groups { Group }
+import ./groups { Group, Move, are_separate, is_in }
 import ./square { Dancer, Spots, Square }
 
 type Axis = x | y
@@ -16,15 +18,15 @@ fn Axis.of(self, point: Point) -> Int {
   }
 }
 
-fn Axis.point(self, distance: Int) -> Point {
+fn Axis.point(self, place: Int) -> Point {
   match self {
-    :x => Point { x: distance, y: 0 }
-    :y => Point { x: 0, y: distance }
+    :x => Point { x: place, y: 0 }
+    :y => Point { x: 0, y: place }
   }
 }
 
 // The strip of floor that some dancers take up, along one axis.
-data Span { low: Int, high: Int }
+data Span { low: Int, high: Int } where low < high
 
 fn span_of(spots: Spots, dancers: [Dancer], axis: Axis) -> Span {
   places = dancers.map(dancer => axis.of(spots[Int(dancer)].at))
@@ -35,8 +37,14 @@ fn span_of(spots: Spots, dancers: [Dancer], axis: Axis) -> Span {
 
 fn Span.width(self) -> Int { @high - @low }
 
+fn Span.is_half_a_step_below(self, other: Span) -> Bool {
+  @low + 1 == other.low and @high + 1 == other.high
+}
+
+type Growth = Int where it >= 0
+
 // The span that a group started in, and how much more room the group needs on each side of it.
-data Lane { span: Span, growth: Int }
+data Lane { span: Span, growth: Growth }
 
 fn Lane.flipped(self) -> Lane {
   Lane { span: Span { low: -@span.high, high: -@span.low }, growth: @growth }
@@ -44,6 +52,8 @@ fn Lane.flipped(self) -> Lane {
 
 // Groups that start level with each other stay level, so they all get the most that any one needs.
 fn shared_growth(lanes: [Lane], span: Span) -> Int {
+  claim result == most_growth(lanes, span)
+
   var growth = 0
   for lane in lanes {
     if lane.span == span { growth = max(growth, lane.growth) }
@@ -56,50 +66,93 @@ fn shared_growth(lanes: [Lane], span: Span) -> Int {
 // each lane that's nearer the middle. It also keeps ahead of a lane like it that's only half a step
 // nearer, so that dancers who stand still never pass each other.
 fn push_up(lanes: [Lane], span: Span) -> Int {
-  var room = 0, to_keep_ahead = 0
-  for inner in lanes {
+  claim result == pushed(lanes, span, lanes.size)
+
+  growth = shared_growth(lanes, span)
+  var farthest: Int = growth
+  for at, inner in lanes {
+    invariant farthest == pushed(lanes, span, at)
+
     if 0 < inner.span.high <= span.low {
       inner_push = if inner.span.low >= 0 { push_up(lanes, inner.span) } else { 0 }
-      room = max(room, inner_push + inner.growth)
-    } else if span.low > 0 and inner.span == (Span { low: span.low - 1, high: span.high - 1 }) {
-      to_keep_ahead = push_up(lanes, inner.span)
+      farthest = max(farthest, inner_push + inner.growth + growth)
+    } else if inner.span.low >= 0 and inner.span.is_half_a_step_below(span) {
+      farthest = max(farthest, push_up(lanes, inner.span))
     }
   }
 
-  max(room + shared_growth(lanes, span), to_keep_ahead)
+  farthest
 }
 
 // A lane that lies across the middle stays where it is.
-fn push(lanes: [Lane], lane: Lane) -> Int {
-  if lane.span.low >= 0 {
-    push_up(lanes, lane.span)
-  } else if lane.span.high <= 0 {
-    -push_up(lanes.map(other => other.flipped()), lane.flipped().span)
+fn push(lanes: [Lane], flipped: [Lane], index: Int) -> Int {
+  require 0 <= index < lanes.size, flipped.size == lanes.size
+  claim result == pushed_either_way(lanes, flipped, index)
+
+  if lanes[index].span.low >= 0 {
+    push_up(lanes, lanes[index].span)
+  } else if lanes[index].span.high <= 0 {
+    -push_up(flipped, flipped[index].span)
   } else {
     0
   }
 }
 
-// Each team is pushed as a whole, so it keeps the shape that its picture gave it.
-fn make_room(edit spots: Spots, before: Spots, teams: [List<Dancer>], axis: Axis) {
-  lanes = teams.map(team => {
-    span = span_of(before, team, axis)
-    extra_width = max(span_of(spots, team, axis).width() - span.width(), 0)
-    Lane { span, growth: extra_width.ceil_div(2) }
-  })
-
-  for index, team in teams {
-    shift = axis.point(push(lanes, lanes[index]))
-    for dancer in team { spots[Int(dancer)].at = spots[Int(dancer)].at.plus(shift) }
+fn lane_of(team: [Dancer], before: Spots, after: Spots, axis: Axis) -> Lane {
+  claim if team is [dancer] {
+    result.span.low == axis.of(before[Int(dancer)].at) - 1
+      and result.span.high == result.span.low + 2
   }
+
+  span = span_of(before, team, axis)
+  extra_width = max(span_of(after, team, axis).width() - span.width(), 0)
+  Lane { span, growth: extra_width.ceil_div(2) }
 }
 
-// Returns how much of the floor between the middle and `place` has nobody on it. `places` are
-// sorted.
+// Each team is pushed as a whole, so it keeps the shape that its picture gave it.
+fn make_room(edit spots: Spots, before: Spots, teams: [List<Dancer>], axis: Axis) {
+  claim slide_along(axis, old spots, spots)
+  claim if are_teams(teams) { stay_whole(teams, old spots, spots, axis) }
+  claim if are_teams(teams) { loners_spread_out(teams, before, old spots, spots, axis) }
+
+  moved = spots
+  lanes = teams.map(team => lane_of(team, before, moved, axis))
+  flipped = lanes.map(lane => lane.flipped())
+  for index, team in teams {
+    invariant are_pushed(moved, spots, axis, teams, lanes, flipped, index)
+
+    shift = axis.point(push(lanes, flipped, index))
+    for at, dancer in team {
+      invariant are_pushed(moved, spots, axis, teams, lanes, flipped, index)
+      invariant are_shifted(
+        moved,
+        spots,
+        axis,
+        team[..at],
+        pushed_either_way(lanes, flipped, index),
+      )
+
+      spots[Int(dancer)].at = moved[Int(dancer)].at.plus(shift)
+    }
+  }
+
+  proof narrow_lanes_stay_in_order(lanes, flipped)
+}
+
+// Returns how much of the floor between the middle and `place` has nobody on it.
 fn empty_below(places: [Int], place: Int) -> Int {
+  proved require places.is_sorted() and places.has(place) and place >= 0
+  claim result == empty_strips(places, place)
+
   var empty = 0, taken_up_to = 0
-  for other in places {
+  for at, other in places {
+    invariant taken_up_to == if at == 0 { 0 } else { max(places[at - 1] + 1, 0) }
+    invariant at == 0 or places[at - 1] <= place
+    invariant empty == empty_strips(places, taken_up_to)
+
     if other > place { break }
+    prove is_covered(places, other - 1) and is_covered(places, other)
+    proof strips_add_up(places, taken_up_to, max(other - 1, taken_up_to))
     empty += max(other - step / 2 - taken_up_to, 0)
     taken_up_to = max(taken_up_to, other + step / 2)
   }
@@ -108,30 +161,101 @@ fn empty_below(places: [Int], place: Int) -> Int {
 }
 
 fn close_up(edit spots: Spots, axis: Axis) {
+  claim slide_along(axis, old spots, spots) and keep_their_shape(Dancer.all, old spots, spots, axis)
+
   places = spots.map(spot => axis.of(spot.at)).sorted()
   flipped = places.map(place => -place).reversed()
-  for edit spot in spots {
-    place = axis.of(spot.at)
-    shift = if place > 0 { -empty_below(places, place) } else { empty_below(flipped, -place) }
-    spot.at = spot.at.plus(axis.point(shift))
+  prove every i in 0..8 {
+    places.has(axis.of(spots[i].at)) and flipped.has(-axis.of(spots[i].at))
   }
+
+  for at in 0..8 {
+    invariant are_closed_up(old spots, spots, axis, places, flipped, at)
+
+    place = axis.of(spots[at].at)
+    shift = if place > 0 { -empty_below(places, place) } else { empty_below(flipped, -place) }
+    spots[at].at = spots[at].at.plus(axis.point(shift))
+  }
+
+  proof closing_keeps_every_shape(old spots, spots, axis, places, flipped)
+}
+
+fn breathe(edit spots: Spots, before: Spots, teams: [List<Dancer>], axis: Axis) {
+  claim slide_along(axis, old spots, spots)
+  claim if are_teams(teams) {
+    every team in teams { keep_their_shape(team, old spots, spots, axis) }
+  }
+
+  claim if are_teams(teams) { loners_keep_order(teams, before, old spots, spots, axis) }
+
+  make_room(edit spots, before, teams, axis)
+  close_up(edit spots, axis)
+}
+
+// Returns where the pictures alone would put everyone.
+fn placed(square: Square, moving: [Group]) -> Spots {
+  claim are_placed(square, result, moving, moving.size)
+
+  var spots = square.spots
+  for index, group in moving {
+    invariant are_placed(square, spots, moving, index)
+
+    for at, one in group.moves {
+      invariant are_placed(square, spots, moving, index) and is_placed(spots, group.moves[..at])
+
+      prove group.has(one.dancer)
+      spots[Int(one.dancer)] = one.to
+    }
+  }
+
+  spots
+}
+
+// Each group is a team, and so is each dancer who stands out.
+fn teams_of(moving: [Group]) -> List<List<Dancer>> {
+  claim are_teams_of(result, moving, 8)
+
+  var teams = moving.map(group => group.dancers())
+  for at, dancer in Dancer.all {
+    invariant are_teams_of(teams, moving, at)
+
+    if not moving.any(group => group.has(dancer)) { teams.push([dancer]) }
+  }
+
+  teams
 }
 
 // Returns where everyone stands after these groups, which share no dancer, have moved. Breathing
 // only makes room for a change of shape, so dancers who walk into each other still collide.
 pub fn move(square: Square, moving: [Group]) -> Spots {
-  var spots = square.spots, teams = moving.map(group => group.dancers())
-  for group in moving {
-    for one in group.moves { spots[Int(one.dancer)] = one.to }
+  // Each group ends in the shape of its picture, less any empty floor that has closed up.
+  claim if are_separate(moving) {
+    every group in moving { has_shape(result, group) }
   }
 
-  for dancer in Dancer.all {
-    if not moving.any(group => group.has(dancer)) { teams.push([dancer]) }
+  // Dancers who stand out don't turn, or pass each other.
+  claim every dancer: Dancer {
+    is_in(dancer, moving) or result[Int(dancer)].facing == square.spot(dancer).facing
   }
 
-  for axis in Axis.all {
-    make_room(edit spots, square.spots, teams, axis)
-    close_up(edit spots, axis)
+  claim every one: Dancer {
+    every other: Dancer {
+      if are_separate(moving) and not is_in(one, moving) and not is_in(other, moving) {
+        keep_order(square.spots, result, one, other)
+      }
+    }
+  }
+
+  var spots = placed(square, moving)
+  spec pictured = spots
+  teams = teams_of(moving)
+  breathe(edit spots, square.spots, teams, :x)
+  spec halfway = spots
+  breathe(edit spots, square.spots, teams, :y)
+  prove every i in 0..moving.size {
+    if are_separate(moving) { has_shape(spots, moving[i]) }
+  } by {
+    both_axes_keep_the_shape(moving[i], teams[i], pictured, halfway, spots)
   }
 
   spots

@@ -5,7 +5,7 @@ import ./breathing
 import ./cue { Cue }
 import ./designator
 import ./floor { Facing, Turns }
-import ./groups { Group }
+import ./groups { Group, are_separate, is_in, share_a_dancer }
 import ./hands { Hands }
 import ./square { Dancer, Spots, Square }
 import ./stepping

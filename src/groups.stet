@@ -12,7 +12,10 @@ pub data Move { dancer: Dancer, to: Spot, hands: Hands }
 pub data Group {
   line: Int,          // where the library gives the arrangement
   moves: List<Move>,  // in the order of `Dancer.all`
-} where moves.size > 0
+}
+  where moves.size > 0 and every i in 0..moves.size {
+    every j in 0..i { Int(moves[j].dancer) < Int(moves[i].dancer) }
+  }
 
 pub fn Group.dancers(self) -> List<Dancer> { @moves.map(move => move.dancer) }
 

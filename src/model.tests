@@ -38,6 +38,7 @@ fn group_at(
     if named.any(dancer => square.spot(dancer).at.overlaps(at)) { return none }
   }
 
+  moves.sort_by(move => Int(move.dancer))
   if moves.size == arrangement.roles.size { Group { line: 0, moves } } else { none }
 }
 

@@ -1,20 +1,6 @@
 // When a call may be danced and when it may be refused, in the terms that the claims use.
 part of dance
 
-spec fn is_in(dancer: Dancer, groups: [Group]) -> Bool {
-  any group in groups { group.has(dancer) }
-}
-
-spec fn share_a_dancer(one: Group, other: Group) -> Bool {
-  any dancer in Dancer.all { one.has(dancer) and other.has(dancer) }
-}
-
-spec fn are_separate(groups: [Group]) -> Bool {
-  every i in 0..groups.size {
-    every j in 0..groups.size { i == j or not share_a_dancer(groups[i], groups[j]) }
-  }
-}
-
 // Tells whether these groups fit, share no dancer, and each take in somebody who has to dance.
 spec fn can_go_together(way: [Group], dancing: [Dancer], fitting: [Group]) -> Bool {
   are_separate(way) and every group in way {

@@ -1,4 +1,4 @@
-// What it means for a picture to fit the floor, in the terms that the claims use.
+// What it means for a picture to fit, and for groups to overlap, in the terms that the claims use.
 part of groups
 
 spec fn Placement.x_of(self, point: Point) -> Int {
@@ -86,4 +86,18 @@ spec fn gives(
     and (every move in moves {
       any role in arrangement.roles { plays(square, named, placement, role, move) }
     })
+}
+
+pub spec fn is_in(dancer: Dancer, groups: [Group]) -> Bool {
+  any group in groups { group.has(dancer) }
+}
+
+pub spec fn share_a_dancer(one: Group, other: Group) -> Bool {
+  any dancer in Dancer.all { one.has(dancer) and other.has(dancer) }
+}
+
+pub spec fn are_separate(groups: [Group]) -> Bool {
+  every i in 0..groups.size {
+    every j in 0..groups.size { i == j or not share_a_dancer(groups[i], groups[j]) }
+  }
 }

@@ -1,0 +1,194 @@
+// Making room moves each team as a whole, and keeps dancers who stand out in order.
+part of breathing
+
+spec fn most_growth(lanes: [Lane], span: Span) -> Int {
+  claim result >= 0
+
+  last = lanes.last() else return 0
+  max(most_growth(lanes[..lanes.size - 1], span), if last.span == span { last.growth } else { 0 })
+}
+
+spec fn is_just_below(inner: Span, span: Span) -> Bool {
+  inner.low + 1 == span.low and inner.high + 1 == span.high
+}
+
+// How far the first `count` lanes push a span that's above the middle.
+spec fn pushed(lanes: [Lane], span: Span, count: Int) -> Int {
+  claim result >= 0
+  decreases (max(span.low, 0), count)
+
+  if not (0 < count <= lanes.size) { return most_growth(lanes, span) }
+  inner = lanes[count - 1]
+  so_far = pushed(lanes, span, count - 1)
+  if 0 < inner.span.high <= span.low {
+    inner_push = if inner.span.low >= 0 { pushed(lanes, inner.span, lanes.size) } else { 0 }
+    max(so_far, inner_push + inner.growth + most_growth(lanes, span))
+  } else if inner.span.low >= 0 and is_just_below(inner.span, span) {
+    max(so_far, pushed(lanes, inner.span, lanes.size))
+  } else {
+    so_far
+  }
+}
+
+spec fn pushed_either_way(lanes: [Lane], flipped: [Lane], index: Int) -> Int {
+  if not (0 <= index < lanes.size and index < flipped.size) { return 0 }
+  if lanes[index].span.low >= 0 { return pushed(lanes, lanes[index].span, lanes.size) }
+  if lanes[index].span.high <= 0 { -pushed(flipped, flipped[index].span, flipped.size) } else { 0 }
+}
+
+proof fn outer_lane_goes_further(lanes: [Lane], index: Int, span: Span, count: Int) {
+  require 0 <= index < count <= lanes.size, lanes[index].span.low >= 0
+  require lanes[index].span.high <= span.low or is_just_below(lanes[index].span, span)
+  claim pushed(lanes, span, count) >= pushed(lanes, lanes[index].span, lanes.size)
+
+  if index < count - 1 { outer_lane_goes_further(lanes, index, span, count - 1) }
+}
+
+proof fn two_narrow_lanes_stay_in_order(lanes: [Lane], flipped: [Lane], i: Int, j: Int) {
+  require 0 <= i < lanes.size, 0 <= j < lanes.size, flipped.size == lanes.size
+  require every k in 0..lanes.size {
+    flipped[k].span.low == -lanes[k].span.high and flipped[k].span.high == -lanes[k].span.low
+  }
+
+  require lanes[i].span.high == lanes[i].span.low + 2, lanes[j].span.high == lanes[j].span.low + 2
+  require lanes[i].span.low <= lanes[j].span.low
+  claim pushed_either_way(lanes, flipped, i) <= pushed_either_way(lanes, flipped, j)
+
+  if lanes[i].span.low == lanes[j].span.low { return }
+  if lanes[i].span.low >= 0 { outer_lane_goes_further(lanes, i, lanes[j].span, lanes.size) }
+  if lanes[j].span.high <= 0 {
+    outer_lane_goes_further(flipped, j, flipped[i].span, lanes.size)
+  }
+}
+
+spec fn are_teams(teams: [List<Dancer>]) -> Bool {
+  every i in 0..teams.size {
+    every j in 0..i {
+      every dancer in teams[i] { not teams[j].has(dancer) }
+    }
+  }
+}
+
+spec fn are_shifted(before: Spots, after: Spots, axis: Axis, team: [Dancer], shift: Int) -> Bool {
+  every dancer in team {
+    axis.of(after[Int(dancer)].at) == axis.of(before[Int(dancer)].at) + shift
+  }
+}
+
+proof fn narrow_lanes_stay_in_order(lanes: [Lane], flipped: [Lane]) {
+  require flipped.size == lanes.size
+  require every k in 0..lanes.size {
+    flipped[k].span.low == -lanes[k].span.high and flipped[k].span.high == -lanes[k].span.low
+  }
+
+  claim every i in 0..lanes.size {
+    every j in 0..lanes.size {
+      if lanes[i].span.high == lanes[i].span.low + 2
+          and lanes[j].span.high == lanes[j].span.low + 2
+          and lanes[i].span.low <= lanes[j].span.low {
+        pushed_either_way(lanes, flipped, i) <= pushed_either_way(lanes, flipped, j)
+      }
+    }
+  } by {
+    two_narrow_lanes_stay_in_order(lanes, flipped, i, j)
+  }
+}
+
+spec fn stay_whole(teams: [List<Dancer>], from: Spots, to: Spots, axis: Axis) -> Bool {
+  every team in teams {
+    every one in team {
+      every other in team {
+        distance(to, axis, Int(one), Int(other)) == distance(from, axis, Int(one), Int(other))
+      }
+    }
+  }
+}
+
+spec fn is_loner(teams: [List<Dancer>], dancer: Dancer) -> Bool {
+  any team in teams { team.size == 1 and team[0] == dancer }
+}
+
+spec fn loners_spread_out(
+  teams: [List<Dancer>],
+  before: Spots,
+  from: Spots,
+  to: Spots,
+  axis: Axis,
+) -> Bool {
+  every one in teams {
+    every other in teams {
+      if one.size == 1
+          and other.size == 1
+          and distance(before, axis, Int(one[0]), Int(other[0])) >= 0 {
+        distance(to, axis, Int(one[0]), Int(other[0]))
+          >= distance(from, axis, Int(one[0]), Int(other[0]))
+      }
+    }
+  }
+}
+
+spec fn is_placed(spots: Spots, moves: [Move]) -> Bool {
+  every one in moves { spots[Int(one.dancer)] == one.to }
+}
+
+// Tells whether the first `count` groups are placed, and dancers who are in no group stand still.
+spec fn are_placed(square: Square, spots: Spots, moving: [Group], count: Int) -> Bool {
+  (every dancer in Dancer.all {
+    is_in(dancer, moving) or spots[Int(dancer)] == square.spots[Int(dancer)]
+  })
+    and every i in 0..moving.size {
+      if i < count and are_separate(moving) { is_placed(spots, moving[i].moves) }
+    }
+}
+
+// Tells whether the first `count` teams have been pushed.
+spec fn are_pushed(
+  from: Spots,
+  to: Spots,
+  axis: Axis,
+  teams: [List<Dancer>],
+  lanes: [Lane],
+  flipped: [Lane],
+  count: Int,
+) -> Bool {
+  slide_along(axis, from, to) and every i in 0..teams.size {
+    if i < count and are_teams(teams) {
+      are_shifted(from, to, axis, teams[i], pushed_either_way(lanes, flipped, i))
+    }
+  }
+}
+
+// Tells whether there's a team for each group, and for each of the first `count` dancers who stands
+// out.
+spec fn are_teams_of(teams: [List<Dancer>], moving: [Group], count: Int) -> Bool {
+  teams.size >= moving.size
+    and (if are_separate(moving) { are_teams(teams) })
+    and (every i in 0..moving.size {
+      every one in moving[i].moves { teams[i].has(one.dancer) }
+    })
+    and (every team in teams {
+      every dancer in team { Int(dancer) < count or is_in(dancer, moving) }
+    })
+    and every dancer in Dancer.all {
+      Int(dancer) >= count or is_in(dancer, moving) or is_loner(teams, dancer)
+    }
+}
+
+spec fn loners_keep_order(
+  teams: [List<Dancer>],
+  before: Spots,
+  from: Spots,
+  to: Spots,
+  axis: Axis,
+) -> Bool {
+  every one in Dancer.all {
+    every other in Dancer.all {
+      was = distance(before, axis, Int(one), Int(other))
+      if is_loner(teams, one)
+          and is_loner(teams, other)
+          and was == distance(from, axis, Int(one), Int(other)) {
+        keeps_order(was, distance(to, axis, Int(one), Int(other)))
+      }
+    }
+  }
+}

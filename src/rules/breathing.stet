@@ -1,0 +1,37 @@
+// What breathing may do to the dancers, in the terms that the claims use.
+part of breathing
+
+// Tells whether a distance between two dancers is still the same way round, and still has room for
+// them to pass. Dancers who were level stay level.
+spec fn keeps_order(was: Int, now: Int) -> Bool {
+  if was > 0 { now >= min(was, 2) } else if was < 0 { now <= max(was, -2) } else { now == 0 }
+}
+
+// It hasn't grown either, so it's unchanged unless there was more than a step to close up.
+spec fn keeps_shape(was: Int, now: Int) -> Bool {
+  keeps_order(was, now) and if was > 0 { now <= was } else { now >= was }
+}
+
+// Tells whether the dancers face as their picture says, and stand as it does relative to each
+// other.
+spec fn has_shape(spots: Spots, group: Group) -> Bool {
+  every one in group.moves {
+    here = spots[Int(one.dancer)]
+    here.facing == one.to.facing and every other in group.moves {
+      there = spots[Int(other.dancer)]
+      keeps_shape(other.to.at.x - one.to.at.x, there.at.x - here.at.x)
+        and keeps_shape(other.to.at.y - one.to.at.y, there.at.y - here.at.y)
+    }
+  }
+}
+
+spec fn keep_order(before: Spots, after: Spots, one: Dancer, other: Dancer) -> Bool {
+  keeps_order(
+    before[Int(other)].at.x - before[Int(one)].at.x,
+    after[Int(other)].at.x - after[Int(one)].at.x,
+  )
+    and keeps_order(
+      before[Int(other)].at.y - before[Int(one)].at.y,
+      after[Int(other)].at.y - after[Int(one)].at.y,
+    )
+}
