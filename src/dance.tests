@@ -156,6 +156,16 @@ fn random_definition(edit rng: Rng) -> Text {
   definition
 }
 
+table kind_of(outcome: Outcome) -> Str {
+  :danced(_)                 => "danced"
+  :refused(:unknown)         => "unknown"
+  :refused(:nobody)          => "nobody"
+  :refused(:no_group(_))     => "no group"
+  :refused(:no_split)        => "no split"
+  :refused(:collision(_))    => "collision"
+  :refused(:ambiguous(_, _)) => "ambiguous"
+}
+
 test "the search agrees with trying every way" {
   var rng = random.new(1), seen = Map<Text, Int>()
   for _ in 0..2000 {
@@ -164,26 +174,11 @@ test "the search agrees with trying every way" {
     who: [Designator; 6] = [:everyone, :everyone, :everyone, :heads, :boys, :girls]
     designators: List<Designator> = [who[rng.below(6)]]
     outcome = perform(before, Cue { designators, call })
-    match model.results(before, designator.named(designators, before), call) {
-      [] => {
-        expect outcome is :refused(:no_group(_) | :no_split)
-        seen.increment("no way")
-      }
-      [(spots, hands)] => if Square.of(spots) is some(after) {
-        expect outcome == :danced(Step { after, hands })
-        seen.increment("danced")
-      } else {
-        expect outcome == :refused(:collision(square.colliding(spots)))
-        seen.increment("collision")
-      }
-      else => {
-        expect outcome is :refused(:ambiguous(_, _))
-        seen.increment("ambiguous")
-      }
-    }
+    expect model.without_ways(outcome) == model.outcome(before, Cue { designators, call })
+    seen.increment(kind_of(outcome))
   }
 
-  expect seen.size == 4 and seen.all((_, count) => count >= 10)
+  expect ["no group", "danced", "collision", "ambiguous"].all(kind => seen[kind] >= 10)
 }
 
 // Tells whether each dancer mirrors the one from the opposite couple, through the middle.

@@ -1,71 +1,266 @@
-// A slow and obvious account of which ways fit a call, to compare with the real search. It tries
-// every picture at every place and in every rotation, and then every choice of the groups found.
-// It shares only the floor's geometry and the breathing with the real code.
+// A slow and obvious account of dancing a call, to compare with the real one. It tries every
+// picture at every place and in every rotation, and then every choice of the groups found. It
+// shares only the types with the real code.
 import ./arrangement { Arrangement }
-import ./breathing
-import ./floor { Point, Spot, Turns }
+import ./cue { Cue }
+import ./dance { Outcome, Step }
+import ./designator { Designator }
+import ./floor { Facing, Point, Spot }
 import ./groups { Group, Move }
 import ./hands { Hands }
 import ./library { Call }
 import ./square { Dancer, Spots, Square }
 
-fn laid(spot: Spot, turns: Turns, middle: Point) -> Spot {
-  turned = spot.turned(turns)
-  Spot(turned.at.x + middle.x, turned.at.y + middle.y, turned.facing)
+fn laid(spot: Spot, turns: Int, middle: Point) -> Spot {
+  var x: Int = spot.at.x, y: Int = spot.at.y
+  for _ in 0..turns {
+    swap(edit x, edit y)
+    y = -y
+  }
+
+  Spot(x + middle.x, y + middle.y, Facing.all[(Int(spot.facing) + turns) % 4])
+}
+
+fn bump(one: Point, other: Point) -> Bool {
+  max((one.x - other.x).abs(), (one.y - other.y).abs()) <= 1
 }
 
 fn group_at(
   square: Square,
   named: [Dancer],
   arrangement: Arrangement,
-  turns: Turns,
+  turns: Int,
   middle: Point,
 ) -> Group? {
   var moves = List<Move>()
   for role in arrangement.roles {
-    for dancer in Dancer.all {
-      if square.spot(dancer) != laid(role.start, turns, middle) { continue }
-      if role.part is some(part) and part != dancer.part { continue }
-      if role.is_named != named.has(dancer) { continue }
-      moves.push(Move { dancer, to: laid(role.end, turns, middle), hands: role.hands })
-    }
-
-    if moves.is_empty() { return none }
+    dancer = Dancer.all[try square.spots.find(laid(role.start, turns, middle))]
+    if role.part is some(part) and part != dancer.part { return none }
+    if role.is_named != named.has(dancer) { return none }
+    moves.push(Move { dancer, to: laid(role.end, turns, middle), hands: role.hands })
   }
 
   for gap in arrangement.gaps {
     at = laid(Spot { at: gap, facing: :north }, turns, middle).at
-    if named.any(dancer => square.spot(dancer).at.overlaps(at)) { return none }
+    if named.any(dancer => bump(square.spots[Int(dancer)].at, at)) { return none }
   }
 
-  moves.sort_by(move => Int(move.dancer))
-  if moves.size == arrangement.roles.size { Group { line: 0, moves } } else { none }
+  Group { line: 0, moves: moves.sorted_by(move => Int(move.dancer)) }
 }
 
-// Returns each different result of dancing the call. The square has to be within 7 of the origin.
-pub fn results(square: Square, named: [Dancer], call: Call) -> List<(Spots, [Hands; 8])> {
-  var choices: List<List<Group>> = [[]]
+// The middle of each picture that fits has to be within 7 of the origin.
+fn groups_that_fit(square: Square, named: [Dancer], call: Call) -> List<Group> {
+  var found = List<Group>()
   for arrangement in call.arrangements {
     for turns in 0..4 {
       for x in -7..=7 {
         for y in -7..=7 {
-          group = group_at(square, named, arrangement, turns, Point { x, y }) else continue
-          with_room = choices.filter(
-            chosen => chosen.all(other => not group.dancers().any(dancer => other.has(dancer)))
+          found.push_unique(
+            group_at(square, named, arrangement, turns, Point { x, y }) else continue
           )
-          choices.append(with_room.map(chosen => chosen + [group]))
         }
       }
     }
   }
 
-  var found = List<(Spots, [Hands; 8])>()
-  for chosen in choices {
-    if not named.all(dancer => chosen.any(group => group.has(dancer))) { continue }
-    var hands = [Hands {}; 8]
-    for move in chosen.flat_map(group => group.moves) { hands[Int(move.dancer)] = move.hands }
-    found.push_unique((breathing.move(square, chosen), hands))
+  found
+}
+
+fn members(groups: [Group]) -> List<Dancer> {
+  groups.flat_map(group => group.moves.map(move => move.dancer))
+}
+
+// The floor that a team started on, and how much wider the team has become on each side.
+data Claimed { near: Int, far: Int, growth: Int }
+
+// Pushes each team on the positive side outward, half a step at a time, until all have room.
+fn pushes(teams: [Claimed]) -> List<Int> {
+  var pushed: List<Int> = List.filled(teams.size, 0)
+  loop {
+    cramped = List
+        .filled_by(teams.size, index => index)
+        .find_where(index => is_cramped(teams, pushed, index))
+      else return pushed
+    pushed[cramped] += 1
+  }
+}
+
+fn is_cramped(teams: [Claimed], pushed: [Int], index: Int) -> Bool {
+  team = teams[index]
+  if team.near < 0 { return false }
+
+  level = teams.filter(other => other.near == team.near and other.far == team.far)
+  spare = pushed[index] - (level.map(other => other.growth).max() else 0)
+  for at, other in teams {
+    is_inside = 0 < other.far <= team.near
+    if is_inside and spare < pushed[at] + other.growth { return true }
+
+    is_just_behind = other.near == team.near - 1 and other.far == team.far - 1
+    if is_just_behind and pushed[index] < pushed[at] { return true }
   }
 
-  found
+  spare < 0
+}
+
+fn extent(places: [Int], team: [Dancer]) -> (Int, Int) {
+  sorted = team.map(dancer => places[Int(dancer)]).sorted()
+  (sorted[0] - 1, sorted[sorted.size - 1] + 1)
+}
+
+// Breathes along one axis. The negative side is done as a mirror image of the positive one.
+fn breathed(before: [Int], pictured: [Int], teams: [List<Dancer>]) -> List<Int> {
+  var places = copy pictured
+  for side in [1, -1] {
+    claimed = teams.map(team => {
+      (near, far) = extent(before.map(place => side * place), team)
+      (low, high) = extent(pictured, team)
+      Claimed { near, far, growth: max(high - low - (far - near) + 1, 0) / 2 }
+    })
+
+    for index, push in pushes(claimed) {
+      for dancer in teams[index] { places[Int(dancer)] += side * push }
+    }
+  }
+
+  // Takes out each empty half step of floor, from the outside in.
+  for side in [1, -1] {
+    for strip in reverse 0..(places.map(place => side * place).max() else 0) {
+      if places.any(place => side * place == strip or side * place == strip + 1) { continue }
+      for edit place in places {
+        if side * place > strip { place -= side }
+      }
+    }
+  }
+
+  places
+}
+
+fn ending_of(square: Square, way: [Group]) -> (Spots, [Hands; 8]) {
+  var spots = square.spots, hands = [Hands {}; 8]
+  for move in way.flat_map(group => group.moves) {
+    spots[Int(move.dancer)] = move.to
+    hands[Int(move.dancer)] = move.hands
+  }
+
+  var teams = way.map(group => members([group]))
+  for dancer in Dancer.all.filter(dancer => not members(way).has(dancer)) { teams.push([dancer]) }
+  xs = breathed(square.spots.map(spot => Int(spot.at.x)), spots.map(spot => Int(spot.at.x)), teams)
+  ys = breathed(square.spots.map(spot => Int(spot.at.y)), spots.map(spot => Int(spot.at.y)), teams)
+  for index in 0..8 { spots[index].at = Point { x: xs[index], y: ys[index] } }
+  (spots, hands)
+}
+
+fn bumped(spots: Spots) -> List<Dancer> {
+  Dancer.all.filter(dancer => spots.count(other => bump(other.at, spots[Int(dancer)].at)) > 1)
+}
+
+// The model doesn't say which two ways conflict.
+const ambiguous: Outcome = :refused(:ambiguous([], []))
+
+pub fn without_ways(outcome: Outcome) -> Outcome {
+  if outcome is :refused(:ambiguous(_, _)) { ambiguous } else { outcome }
+}
+
+fn in_place(square: Square, named: [Dancer], cue: Cue) -> Outcome {
+  fitting = groups_that_fit(square, named, cue.call)
+  idle = named.filter(dancer => not members(fitting).has(dancer))
+  if idle == named or (idle.size > 0 and not cue.those_who_can) { return :refused(:no_group(idle)) }
+
+  var choices: List<List<Group>> = [[]]
+  for group in fitting {
+    with_room =
+      choices.filter(chosen => group.moves.all(move => not members(chosen).has(move.dancer)))
+    choices.append(with_room.map(chosen => chosen + [group]))
+  }
+
+  var endings = List<(Spots, [Hands; 8])>()
+  for chosen in choices {
+    if named.all(dancer => idle.has(dancer) or members(chosen).has(dancer)) {
+      endings.push_unique(ending_of(square, chosen))
+    }
+
+    if endings.size > 1 { return ambiguous }
+  }
+
+  [(spots, hands)] = endings
+    else return if cue.those_who_can { ambiguous } else { :refused(:no_split) }
+  if bumped(spots).size > 0 { return :refused(:collision(bumped(spots))) }
+  :danced(Step { after: Square.of(spots) else panic("nobody collides"), hands })
+}
+
+// Returns the dancers on these points, which are given as x and y in turn, if all four are taken.
+fn four_on(square: Square, points: [Int; 8]) -> List<Dancer>? {
+  found = Dancer.all.filter(dancer => {
+    at = square.spots[Int(dancer)].at
+    points.chunks(2).any(point => point[0] == at.x and point[1] == at.y)
+  })
+
+  if found.size == 4 { found } else { none }
+}
+
+fn centers(square: Square) -> List<Dancer>? {
+  if square.spots.all(spot => spot.at.x == 0) or square.spots.all(spot => spot.at.y == 0) {
+    in_line = Dancer.all.sorted_by(dancer => square.spot(dancer).at.x + square.spot(dancer).at.y)
+    return [in_line[1], in_line[2], in_line[5], in_line[6]]
+  }
+
+  four_on(square, [-1, -1, -1, 1, 1, -1, 1, 1])
+    else four_on(square, [-3, 0, -1, 0, 1, 0, 3, 0])
+    else four_on(square, [0, -3, 0, -1, 0, 1, 0, 3])
+}
+
+fn answers_to(dancer: Dancer, designator: Designator, square: Square) -> Bool {
+  match designator {
+    :everyone => true
+    :heads => dancer is :boy_1 | :girl_1 | :boy_3 | :girl_3
+    :sides => dancer is :boy_2 | :girl_2 | :boy_4 | :girl_4
+    :boys => dancer is :boy_1 | :boy_2 | :boy_3 | :boy_4
+    :girls => dancer is :girl_1 | :girl_2 | :girl_3 | :girl_4
+    :centers => centers(square)?.has(dancer) == true
+    :ends => centers(square)?.has(dancer) == false
+  }
+}
+
+// Dances in the middle, if the named dancers face in from the north and the south of a squared set.
+fn from_north_and_south(square: Square, named: [Dancer], cue: Cue) -> Outcome? {
+  if four_on(square, [-1, -3, 1, -3, -1, 3, 1, 3]) != copy named { return none }
+  if four_on(square, [-3, -1, -3, 1, 3, -1, 3, 1]) is none { return none }
+
+  var spots = square.spots
+  for dancer in named {
+    edit spot = spots[Int(dancer)]
+    if spot.facing != (if spot.at.y < 0 { Facing.north } else { Facing.south }) { return none }
+    spot.at.y /= 3
+  }
+
+  outcome = in_place(Square.of(spots) else panic("the middle is empty"), named, cue)
+  :danced(step) = outcome else return outcome
+  if four_on(step.after, [-1, -1, -1, 1, 1, -1, 1, 1]) != copy named { return outcome }
+  if named.any(dancer => step.after.spot(dancer).facing is :east | :west) { return outcome }
+
+  spots = copy step.after.spots
+  for dancer in named { spots[Int(dancer)].at.y *= 3 }
+  :danced(Step { after: Square.of(spots) else step.after, hands: step.hands })
+}
+
+fn turned(square: Square, turns: Int) -> Square {
+  var spots = square.spots
+  for edit spot in spots { spot = laid(spot, turns, Point { x: 0, y: 0 }) }
+  Square.of(spots) else panic("turning brings nobody together")
+}
+
+pub fn outcome(square: Square, cue: Cue) -> Outcome {
+  named = Dancer.all.filter(dancer => cue.designators.all(word => answers_to(dancer, word, square)))
+  if named.is_empty() { return :refused(:nobody) }
+
+  where_they_stand = in_place(square, named, cue)
+  if where_they_stand is not :refused(:no_group(_) | :no_split) { return where_they_stand }
+
+  for turns in 0..=1 {
+    inside = from_north_and_south(turned(square, turns), named, cue) else continue
+    :danced(step) = inside else return inside
+    return :danced(Step { after: turned(step.after, 4 - turns), hands: step.hands })
+  }
+
+  where_they_stand
 }
