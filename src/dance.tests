@@ -1,6 +1,7 @@
 import random { Rng }
 import ./designator { Designator }
 import ./drawn { defined, drawn }
+import ./made_up
 import ./mainstream { mainstream }
 import ./model
 
@@ -179,6 +180,64 @@ test "the search agrees with trying every way" {
   }
 
   expect ["no group", "danced", "collision", "ambiguous"].all(kind => seen[kind] >= 10)
+}
+
+// Tells whether there's no empty floor between the dancers, from west to east.
+fn is_closed_up(square: Square) -> Bool {
+  places = square.spots.map(spot => spot.at.x).sorted()
+  every index in 1..8 { places[index] - places[index - 1] <= 2 }
+}
+
+fn checked_against_the_model(before: Square, cue: Cue) -> Outcome {
+  outcome = perform(before, cue)
+  expect model.without_ways(outcome) == model.outcome(before, cue)
+  if outcome is :danced(step) {
+    expect is_closed_up(step.after) and is_closed_up(step.after.turned(1))
+    expect is_symmetric(step.after) or not is_symmetric(before)
+  }
+
+  outcome
+}
+
+test "made-up calls agree with the model, and leave the square closed up" (seed: u32) {
+  var rng = random.new(seed)
+  before = made_up.square(edit rng)
+  _ = checked_against_the_model(before, made_up.cue(edit rng, before))
+}
+
+// Names what a case puts to use.
+fn features_of(before: Square, cue: Cue) -> Set<Text> {
+  var features = Set.of(cue.designators.map(designator => copy designator.name))
+  if cue.those_who_can { features.add("those who can") }
+
+  named = designator.named(cue.designators, before)
+  for group in groups.find(before, named, cue.call) { features.add("group of {group.moves.size}") }
+
+  has_no_way = dance_in_place(before, named, cue) is :refused(:no_group(_) | :no_split)
+  if has_no_way and stepping.step_in(before, named) is not none { features.add("stepping in") }
+  features
+}
+
+test "they agree on every kind of call, whether it's danced, impossible or ambiguous" {
+  var rng = random.new(3), seen = Map<(Text, Text), Int>()
+  for _ in 0..10_000 {
+    before = made_up.square(edit rng)
+    cue = made_up.cue(edit rng, before)
+    outcome = checked_against_the_model(before, cue)
+    for feature in features_of(before, cue) { seen.increment((copy kind_of(outcome), feature)) }
+  }
+
+  features = [
+    "heads", "sides", "boys", "girls", "centers", "ends", "those who can", "stepping in",
+    "group of 1", "group of 2", "group of 3", "group of 4", "group of 8",
+  ]
+  for feature in features {
+    for kind in ["danced", "ambiguous"] { expect seen[(copy kind, copy feature)] >= 10 }
+  }
+
+  for kind in ["nobody", "no group", "no split", "collision"] {
+    expect seen.any((key, count) => key.0 == kind and count >= 10)
+  }
 }
 
 // Tells whether each dancer mirrors the one from the opposite couple, through the middle.
