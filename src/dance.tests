@@ -98,6 +98,13 @@ test "dancers who end facing the other walls stay in the middle" {
   expect tried(home, star_thru, [:heads]) == ends_as("B4> B1> G1< G2< / G4> G3> B3< B2<")
 }
 
+test "dancers stay in the middle if the others have left the sides" {
+  to_the_corners =
+    "from c> av bv d< / e> g^ h^ f<;to c> . . d< / av bv / g^ h^ / e> . . f<;named a b g h"
+  expect tried(home, to_the_corners, [:heads])
+    == ends_as("B4> . . G2< / G3v B3v / B1^ G1^ / G4> . . B2<")
+}
+
 test "only two couples who face each other step in" {
   expect tried(home, pass_thru, each([], [:boys], [:heads, :boys])) is :refused(:no_group(_))
   expect tried("G3^ B3^ / B4> . . G2< / G4> . . B2< / B1v G1v", pass_thru, [:heads])

@@ -236,11 +236,12 @@ fn from_north_and_south(square: Square, named: [Dancer], cue: Cue) -> Outcome? {
   outcome = in_place(Square.of(spots) else panic("the middle is empty"), named, cue)
   :danced(step) = outcome else return outcome
   if four_on(step.after, [-1, -1, -1, 1, 1, -1, 1, 1]) != copy named { return outcome }
+  if four_on(step.after, [-3, -1, -3, 1, 3, -1, 3, 1]) is none { return outcome }
   if named.any(dancer => step.after.spot(dancer).facing is :east | :west) { return outcome }
 
   spots = copy step.after.spots
   for dancer in named { spots[Int(dancer)].at.y *= 3 }
-  :danced(Step { after: Square.of(spots) else step.after, hands: step.hands })
+  :danced(Step { after: Square.of(spots) else panic("their places are empty"), hands: step.hands })
 }
 
 fn turned(square: Square, turns: Int) -> Square {

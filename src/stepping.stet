@@ -1,5 +1,6 @@
 // From a squared set, the heads or the sides step into the middle to work with each other. They
-// step back out if the call leaves them facing the walls that they came from.
+// step back out if the call leaves them facing the walls that they came from, and the others still
+// at the sides.
 part rules/stepping, proofs/stepping
 
 import ./floor { Facing, Point, Spot, step }
@@ -20,6 +21,10 @@ fn reach(at: Point, facing: Facing) -> (Int, Int) {
 fn is_facing_in_from_outside(spot: Spot) -> Bool {
   reach(spot.at, spot.facing) == (1, 3)
     and reach(spot.at.plus(ahead(spot.facing, step)), spot.facing) == (1, 1)
+}
+
+fn if_at_the_side(spot: Spot, entry: Facing) -> Spot? {
+  if reach(spot.at, entry) == (3, 1) { spot } else { none }
 }
 
 // Returns where one dancer stands once the named ones have stepped in.
@@ -59,10 +64,13 @@ pub fn step_in(square: Square, named: [Dancer]) -> Square? {
   Square.of(spots)
 }
 
-// Returns where a named dancer stands after stepping out.
-fn stepped_out(spot: Spot, entry: Facing) -> Spot? {
-  claim every outside: Spot { is_a_step(spot, outside, true, entry) == (result == outside) }
+// Returns where one dancer stands once the named ones have stepped out.
+fn stepped_out(spot: Spot, is_named: Bool, entry: Facing) -> Spot? {
+  claim every outside: Spot {
+    is_a_step(spot, outside, is_named, entry) == (result == outside)
+  }
 
+  if not is_named { return if_at_the_side(spot, entry) }
   if not is_parallel(spot.facing, entry) or reach(spot.at, entry) != (1, 1) { return none }
 
   is_on_far_side = spot.at.turned(entry.turns_to(:north)).y > 0
@@ -79,7 +87,6 @@ pub fn step_out(square: Square, named: [Dancer], entry: Facing) -> Square? {
 
   var spots = square.spots
   for at, dancer in Dancer.all {
-    invariant every i in at..8 { spots[i] == square.spots[i] }
     invariant every i in 0..at {
       is_a_step(square.spots[i], spots[i], named.has(Dancer.all[i]), entry)
     }
@@ -90,7 +97,7 @@ pub fn step_out(square: Square, named: [Dancer], entry: Facing) -> Square? {
       }
     }
 
-    if named.has(dancer) { spots[at] = try stepped_out(square.spot(dancer), entry) }
+    spots[at] = try stepped_out(square.spot(dancer), named.has(dancer), entry)
   }
 
   Square.of(spots)

@@ -23,13 +23,17 @@ spec fn across(at: Point, facing: Facing) -> Int {
 
 spec fn is_either_way(facing: Facing, entry: Facing) -> Bool { Int(facing) % 2 == Int(entry) % 2 }
 
+spec fn is_at_the_side(spot: Spot, entry: Facing) -> Bool {
+  along(spot.at, entry) is -1 | 1 and across(spot.at, entry) is -3 | 3
+}
+
 spec fn is_ready(spot: Spot, is_named: Bool, entry: Facing) -> Bool {
   if is_named {
     is_either_way(spot.facing, entry)
       and along(spot.at, spot.facing) == -3
       and across(spot.at, spot.facing) is -1 | 1
   } else {
-    along(spot.at, entry) is -1 | 1 and across(spot.at, entry) is -3 | 3
+    is_at_the_side(spot, entry)
   }
 }
 
@@ -45,9 +49,9 @@ spec fn is_in_the_box(spot: Spot, entry: Facing) -> Bool {
 }
 
 // A named dancer goes straight between the middle box and the outside, without turning. The others
-// stand still.
+// stand still at the sides.
 spec fn is_a_step(inside: Spot, outside: Spot, is_named: Bool, entry: Facing) -> Bool {
-  if not is_named { return inside == outside }
+  if not is_named { return is_at_the_side(inside, entry) and inside == outside }
   is_in_the_box(inside, entry)
     and outside.facing == inside.facing
     and across(outside.at, entry) == across(inside.at, entry)
