@@ -41,6 +41,12 @@ fn load<T: Owned>(path: Path?, parse: fn(Str) -> T fails Mistake) -> T {
 
 // Prints the report, and returns how many sequences have problems.
 fn check_all(calls: Library, written: [Sequence], shows_steps: Bool) -> Int {
+  claim if succeeds {
+    (result == 0) == every sequence in written {
+      walk.walk(Square.squared_set(), calls, sequence.calls).is_faultless()
+    }
+  }
+
   var faulty = 0
   io.with_stdout(print => {
     for sequence in written {
@@ -60,6 +66,16 @@ fn complain(exit_code: u8, message: Str) -> u8 {
 }
 
 fn main() -> u8 {
+  claim every check_all returned faulty {
+    result == if faulty == 0 { 0 } else { 1 }
+  }
+
+  claim if check_all failed _ { result == 3 }
+  claim if load failed _ { result == 2 and check_all never called }
+  claim if result <= 1 {
+    after load(_, _) returned _ { check_all returned _ }
+  }
+
   options = cli.read<Options>("squarecheck") catch e { return cli.report(e) }
   calls = load(options.library.path(), library.read) catch e { return complain(2, e.message) }
   written = load(options.sequences?.path(), sequences.read) catch e {

@@ -67,6 +67,22 @@ table headline(verdict: Verdict, reuses_a_hand: Bool) -> Str {
   :stopped(_)                | _     => "stops at an impossible call"
 }
 
+// No fault is ever passed off as a plain "resolves", and each kind of stop has its own words.
+claim every verdict: Verdict {
+  every reuses: Bool {
+    words = headline(verdict, reuses)
+    (words == "resolves") == (verdict is :finished(:resolved) and not reuses)
+      and words.starts_with("resolves") == (verdict is :finished(:resolved))
+      and words.starts_with("stops at") == (verdict is :stopped(_))
+      and (words == "stops at an ambiguous call") == (verdict is :stopped(:ambiguous(_, _)))
+      and (words == "stops at an unknown call") == (verdict is :stopped(:unknown))
+  }
+}
+
+fn first_line(sequence: Sequence, words: Str) -> Text {
+  "{printf.replace_control_chars(sequence.title)} (line {sequence.line}): {words}\n"
+}
+
 fn add_diagram(edit out: Text, square: Square) {
   out.add("\n")
   for line in diagram.draw(square) {
@@ -92,8 +108,9 @@ fn add_reused_hands(edit out: Text, sequence: Sequence, walk: Walk, index: Int) 
 
 // A fault in a call comes with the formation that the call started from.
 pub fn of_sequence(sequence: Sequence, walk: Walk, shows_steps: Bool) -> Text {
-  title = printf.replace_control_chars(sequence.title)
-  var out = "{title} (line {sequence.line}): {headline(walk.verdict, walk.reuses_a_hand())}\n"
+  claim result.starts_with(first_line(sequence, headline(walk.verdict, walk.has_a_reuse())))
+
+  var out = first_line(sequence, headline(walk.verdict, walk.reuses_a_hand()))
   danced = walk.steps.size
   for index in 0..danced {
     add_reused_hands(edit out, sequence, walk, index)

@@ -86,12 +86,16 @@ pub fn Walk.reusing(self, index: Int, hand: Hand) -> List<Dancer> {
   })
 }
 
-pub fn Walk.reuses_a_hand(self) -> Bool {
-  claim result == any index in 0..@steps.size {
+pub spec fn Walk.has_a_reuse(self) -> Bool {
+  any index in 0..@steps.size {
     any hand in Hand.all {
       any dancer in Dancer.all { @reuses(index, dancer, hand) }
     }
   }
+}
+
+pub fn Walk.reuses_a_hand(self) -> Bool {
+  claim result == @has_a_reuse()
 
   for index in 0..@steps.size {
     if Hand.all.any(hand => not @reusing(index, hand).is_empty()) { return true }
@@ -100,4 +104,8 @@ pub fn Walk.reuses_a_hand(self) -> Bool {
   false
 }
 
-pub fn Walk.is_faultless(self) -> Bool { @verdict is :finished(:resolved) and not @reuses_a_hand() }
+pub fn Walk.is_faultless(self) -> Bool {
+  claim result == (@verdict is :finished(:resolved) and not @has_a_reuse())
+
+  @verdict is :finished(:resolved) and not @reuses_a_hand()
+}
