@@ -1,5 +1,10 @@
 // These tests run the real main on a simulated machine.
-import server/scenarios { CommandResult, run_command }
+import random { Rng }
+import server/scenarios { CommandResult, run_command, write_file }
+import ./cue
+import ./dance
+import ./mainstream
+import ./model_report
 
 const definitions = """
   call Trade
@@ -136,5 +141,116 @@ test "a file that can't be read or understood gives 2, and no report" with scena
   with_tool(() => {
     expect run_command(arguments)
       == CommandResult { exit_code: 2, stderr: "squarecheck: {message}\n" }
+  })
+}
+
+// Calls to go with the example library's, for the faults that real calls seldom have.
+const misfits = """
+  call Forward
+    from a^
+    to   a^ / . / .
+  call Muddle
+    from a^ b^
+    to   bv av
+    from a^ b^
+    to   av bv
+  call Threes
+    from c> . . / . a^ b^
+    to   a> . . / . b^ c^
+  """
+
+// Most of the calls can be danced, and many leave the square resolved.
+fn random_calls(edit rng: Rng, calls: Library) -> List<Text> {
+  who = ["", "", "", "", "Heads ", "Heads ", "Sides ", "Boys ", "Centers ", "Those Who Can "]
+  names = [
+    "California Twirl",
+    "Allemande Left",
+    "Right and Left Thru",
+    "Half Sashay",
+    "Square Thru",
+    "Star Thru",
+    "Pass Thru",
+    "Pass the Ocean",
+    "Swing Thru",
+    "Hinge",
+    "Run",
+    "Trade",
+    "Forward",
+    "Muddle",
+    "Threes",
+    "Nonsense",
+  ]
+  var spoken = List<Text>(), square = Square.squared_set()
+  for _ in 0..=rng.below(6) {
+    loop {
+      call = "{who[rng.below(who.size)]}{names[rng.below(names.size)]}"
+      outcome = cue.understand(call, calls).map(understood => dance.perform(square, understood))
+      if outcome is some(:danced(step)) {
+        square = step.after
+      } else if rng.below(30) > 0 {
+        continue
+      }
+
+      spoken.push(call)
+      break
+    }
+  }
+
+  spoken
+}
+
+// Checks a file of random sequences, and returns the report.
+fn checked_against_the_model(edit rng: Rng, count: Int) -> Text {
+  library_text = "{mainstream.text.utf8_lossy()}\n{misfits}"
+  calls = library.read(library_text)
+  shows_steps = rng.below(2) == 0
+  var input = "", expected = "", line = 1, faulty = 0
+  for number in 1..=count {
+    spoken = random_calls(edit rng, calls)
+    input.add("sequence\n{spoken.join("\n")}\n")
+    model = model_report.expected(spoken, line, calls, shows_steps)
+    expected.add("Sequence {number} (line {line}): {model.headline}\n{model.details}")
+    if model.headline != "resolves" { faulty += 1 }
+    line += 1 + spoken.size
+  }
+
+  noun = if count == 1 { "sequence" } else { "sequences" }
+  expected.add("{count} {noun} checked, {faulty} with problems\n")
+  with_tool(() => {
+    write_file("calls", library_text)
+    result = run_command(if shows_steps { "calls --steps" } else { "calls" }, input: input)
+    ways = ["    either ", "    or ", "    as "]
+    printed = result.stdout.lines().filter(one => not ways.any(start => one.starts_with(start)))
+    expect printed == expected.lines()
+    expect result.exit_code == (if faulty == 0 { 0 } else { 1 }) and result.stderr == ""
+  })
+
+  expected
+}
+
+test "the whole report and the exit code agree with the model" (seed: u32) with scenarios {
+  var rng = random.new(seed)
+  count = 1 + rng.below(3)
+  _ = checked_against_the_model(edit rng, count)
+}
+
+test "they agree on a long file that has every kind of fault" with scenarios {
+  var rng = random.new(1)
+  printed = checked_against_the_model(edit rng, 600)
+  for words in [
+    ": resolves\n", "resolves, but", "left hand", "right hand", "not in the library", "conflicting",
+    "names nobody", "no starting", "can't all", "collide", "are apart", "partner's left",
+    "out of order",
+  ] {
+    expect printed.contains(words)
+  }
+}
+
+test "a file that isn't UTF-8 gives 2" with scenarios {
+  with_tool(() => {
+    latin_1: List<u8> = ['#', 0xe9]
+    write_file("good", latin_1)
+    expect run_command("calls good")
+      == CommandResult { exit_code: 2, stderr: "squarecheck: good: the text isn't UTF-8\n" }
   })
 }

@@ -3,7 +3,7 @@ import ./library { Library }
 import ./square { Square }
 import ./walk { Walk }
 
-const text: [u8] = embed "../examples/calls.txt"
+pub const text: [u8] = embed "../examples/calls.txt"
 
 pub fn mainstream() -> Library {
   library.read(text.utf8_lossy()) catch e { panic("line {e.line}: {e.message}") }

@@ -20,6 +20,14 @@ expect_exit 1 "$examples/calls.txt" "$examples/sequences.txt"
 diff "$(dirname "$0")/examples.out" out
 
 expect_exit 2 "$examples/calls.txt" missing
+expect_exit 2 --no-such-option
+
+# A report that's lost isn't taken for a verdict.
+if [ -w /dev/full ]; then
+  code=0
+  "$PROGRAM" "$examples/calls.txt" "$examples/sequences.txt" > /dev/full 2> err || code=$?
+  [ "$code" = 3 ] || { echo "expected 3 for a full disk, but got $code: $(cat err)"; exit 1; }
+fi
 
 # Many sequences.
 awk 'BEGIN { for (i = 0; i < 10000; i++)
