@@ -1,3 +1,5 @@
+import ./mainstream { mainstream }
+
 fn designators_in(spoken: Str) -> List<Designator>? {
   calls = library.read("call Chain, Ladies Chain, Trade\nfrom a^\nto av")
   understand(spoken, calls)?.designators
@@ -18,4 +20,30 @@ test "those who can goes with other designators" {
   expect understand(each("Those Who Can Boys Trade", "Boys those who can Trade"), calls)
     is some(Cue { designators: [:boys], those_who_can: true, .. })
   expect understand(each("Those Who Can", "Those Who Trade"), calls) is none
+}
+
+test "each word for the dancers goes with each name in the example library" {
+  calls = mainstream()
+  (words, designator) = each(
+    ("all everyone everybody", Designator.everyone),
+    ("heads head", Designator.heads),
+    ("sides side", Designator.sides),
+    ("boys men gents", Designator.boys),
+    ("girls ladies women", Designator.girls),
+    ("centers center centres centre", Designator.centers),
+    ("ends end outsides", Designator.ends),
+  )
+  for line in mainstream.text.utf8_lossy().lines() {
+    for name in (line.strip_prefix("call ") else continue).split(',') {
+      call = calls.find(name) else panic("the call isn't defined")
+      expect understand(name, calls) == Cue { designators: [], call }
+      for word in words.words() {
+        expect understand("{word} {name}", calls) == Cue { designators: [designator], call }
+      }
+    }
+  }
+}
+
+test "case doesn't matter in letters with accents either" {
+  expect understand("heads CHASSÉ", library.read("call Chassé\nfrom a^\nto av")) is not none
 }

@@ -29,3 +29,19 @@ test "couples have to go 1, 2, 3, 4 counterclockwise" {
 test "couples who stand one behind another are in no order" {
   expect judged("G4v B4v / G3v B3v / B1^ G1^ / B2^ G2^") == :out_of_order
 }
+
+test "of all the ways to give four places to the couples, only those that count up resolve" {
+  // The letters go counterclockwise.
+  places = each(
+    "Gcv Bcv / Bd> . . Gb< / Gd> . . Bb< / Ba^ Ga^",
+    "Gdv Bdv Gcv Bcv / Ba^ Ga^ Bb^ Gb^",
+    "Gdv Bdv Bc^ Gc^ / Gav Bav Bb^ Gb^",
+  )
+  order = [each(1..=4), each(1..=4), each(1..=4), each(1..=4)]
+  if Set.of(order).size < 4 { return }
+
+  var picture = copy places
+  for index, letter in ["a", "b", "c", "d"] { picture = picture.replace(letter, "{order[index]}") }
+  is_in_order = "1234123".contains(order.map(couple => "{couple}").join(""))
+  expect judge(drawn(picture)) == if is_in_order { :resolved } else { :out_of_order }
+}

@@ -44,6 +44,12 @@ test "mirror adds the arrangement with left and right swapped" {
   expect both[1].roles.reversed() == by_hand[0].roles
 }
 
+test "mirror moves the gaps too, and keeps who may stand where" {
+  both = arrangements_of("call X\nfrom a^ b^ .\nto . bv av\nboys a\nnamed b\nmirror", "X")
+  by_hand = arrangements_of("call X\nfrom . b^ a^\nto av bv .\nboys a\nnamed b", "X")
+  expect both[1] == Arrangement { ..by_hand[0], roles: by_hand[0].roles.reversed() }
+}
+
 test "hands go to the dancers named, and swap in a mirror" {
   both = arrangements_of("call X\nfrom a^ bv\nto b^ av\nhands Right then Left for b\nmirror", "X")
   expect both[0].roles.map(role => role.hands) == [Hands {}, Hands { first: :right, last: :left }]

@@ -21,6 +21,8 @@ fn numbered(couples: [Couple]) -> Text {
   "{noun} {couples.map(couple => "{couple}").join(", ")}"
 }
 
+expect numbered([2]) == "couple 2" and numbered([1, 3]) == "couples 1, 3"
+
 fn way_text(way: Way) -> Text {
   way
     .map(
