@@ -31,6 +31,8 @@ pub type Outcome = danced(Step) | refused(Refusal)
 data Effect { spots: Spots, hands: [Hands; 8] }
 
 fn effect_of(before: Square, way: Way) -> Effect {
+  claim result.spots == breathing.move(before, way)
+
   // Each dancer uses the hands of their own move, and one who stands out uses none.
   claim every dancer: Dancer {
     hands = result.hands[Int(dancer)]
@@ -254,6 +256,7 @@ pub fn Outcome.turned(self, turns: Turns) -> Outcome {
 // Every call is worked out with the square turned so that boy 1 faces north. So whatever the
 // matching and the breathing do, the way that the square lies in the hall can't affect them.
 pub fn perform(before: Square, cue: Cue) -> Outcome {
+  // The call is danced, impossible or ambiguous just as the rules in rules/dance.stet say.
   spec to_north = before.spot(:boy_1).facing.turns_to(:north)
   spec upright = before.turned(to_north)
   claim is_due_as_it_lies(

@@ -22,6 +22,12 @@ fn square_after(start: Square, steps: [Step]) -> Square {
 pub fn Walk.square_after(self, count: Int) -> Square { square_after(@start, @steps[..count]) }
 
 fn attempt(before: Square, library: Library, spoken: Str) -> Outcome {
+  // A call that's understood is refused only when `perform` refuses it.
+  claim match cue.understand(spoken, library) {
+    some(meant) => result == dance.perform(before, meant)
+    none => result is :refused(:unknown)
+  }
+
   understood = cue.understand(spoken, library) else return :refused(:unknown)
   dance.perform(before, understood)
 }
