@@ -119,8 +119,6 @@ fn make_room(edit spots: Spots, before: Spots, teams: [List<Dancer>], axis: Axis
   lanes = teams.map(team => lane_of(team, before, moved, axis))
   flipped = lanes.map(lane => lane.flipped())
   for index, team in teams {
-    invariant are_pushed(moved, spots, axis, teams, lanes, flipped, index)
-
     shift = axis.point(push(lanes, flipped, index))
     for at, dancer in team {
       invariant are_pushed(moved, spots, axis, teams, lanes, flipped, index)
@@ -147,11 +145,9 @@ fn empty_below(places: [Int], place: Int) -> Int {
   var empty = 0, taken_up_to = 0
   for at, other in places {
     invariant taken_up_to == if at == 0 { 0 } else { max(places[at - 1] + 1, 0) }
-    invariant at == 0 or places[at - 1] <= place
     invariant empty == empty_strips(places, taken_up_to)
 
     if other > place { break }
-    prove is_covered(places, other - 1) and is_covered(places, other)
     proof strips_add_up(places, taken_up_to, max(other - 1, taken_up_to))
     empty += max(other - step / 2 - taken_up_to, 0)
     taken_up_to = max(taken_up_to, other + step / 2)
@@ -170,8 +166,6 @@ fn close_up(edit spots: Spots, axis: Axis) {
   }
 
   for at in 0..8 {
-    invariant are_closed_up(old spots, spots, axis, places, flipped, at)
-
     place = axis.of(spots[at].at)
     shift = if place > 0 { -empty_below(places, place) } else { empty_below(flipped, -place) }
     spots[at].at = spots[at].at.plus(axis.point(shift))
@@ -198,8 +192,6 @@ fn placed(square: Square, moving: [Group]) -> Spots {
 
   var spots = square.spots
   for index, group in moving {
-    invariant are_placed(square, spots, moving, index)
-
     for at, one in group.moves {
       invariant are_placed(square, spots, moving, index) and is_placed(spots, group.moves[..at])
 

@@ -99,7 +99,6 @@ fn Search.note_way(edit self, before: Square) {
   }
 
   effect = effect_of(before, @chosen)
-  prove has_effect(before, @chosen, effect)
   match @first {
     none => @first = (@chosen, effect)
     some((_, first_effect)) => if effect != first_effect { @rival = @chosen }

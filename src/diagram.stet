@@ -56,7 +56,6 @@ pub fn draw(square: Square) -> List<Text> {
   from_the_left = Dancer.all.sorted_by(dancer => square.spot(dancer).at.x)
   var lines: List<Text> = List.filled((frame.top - frame.bottom) / frame.line_height + 1, "")
   for index, dancer in from_the_left {
-    invariant lines.size == (frame.top - frame.bottom) / frame.line_height + 1
     invariant shows(lines, square, frame, from_the_left[..index])
     invariant every i in index..8 { has_room(lines, square, frame, from_the_left[i]) }
 

@@ -103,13 +103,7 @@ pub fn find(square: Square, named: [Dancer], call: Call) -> List<Group> {
       any group in groups { group.moves == moves }
     }
 
-    invariant every done in call.arrangements[..index] { has_all(square, named, done, 8, groups) }
-
     for at, spot in square.spots {
-      invariant every moves in seen {
-        any group in groups { group.moves == moves }
-      }
-
       invariant every done in call.arrangements[..index] { has_all(square, named, done, 8, groups) }
       invariant has_all(square, named, arrangement, at, groups)
 

@@ -52,11 +52,6 @@ pub fn step_in(square: Square, named: [Dancer]) -> Square? {
   entry = square.spot(named[0]).facing
   var spots = square.spots
   for at, dancer in Dancer.all {
-    invariant every i in 0..at {
-      is_ready(square.spots[i], named.has(Dancer.all[i]), entry)
-        and is_a_step(spots[i], square.spots[i], named.has(Dancer.all[i]), entry)
-    }
-
     spots[at] = try stepped_in(square.spot(dancer), named.has(dancer), entry)
   }
 
@@ -89,12 +84,6 @@ pub fn step_out(square: Square, named: [Dancer], entry: Facing) -> Square? {
   for at, dancer in Dancer.all {
     invariant every i in 0..at {
       is_a_step(square.spots[i], spots[i], named.has(Dancer.all[i]), entry)
-    }
-
-    invariant every outside: Square {
-      if are_a_step_apart(square, outside, named, entry) {
-        every i in 0..at { spots[i] == outside.spots[i] }
-      }
     }
 
     spots[at] = try stepped_out(square.spot(dancer), named.has(dancer), entry)

@@ -49,8 +49,6 @@ proof fn neighbors_leave_room(places: [Int], near: Int, far: Int) {
   claim 0 <= empty_strips(places, far) - empty_strips(places, near) <= max(far - near - 2, 0)
   claim empty_strips(places, far) <= max(far - 1, 0)
   prove is_covered(places, near) and is_covered(places, far - 1)
-
-  if far >= near + 2 { strips_add_up(places, near + 1, far - 1) }
 }
 
 spec fn closed(places: [Int], flipped: [Int], place: Int) -> Int {
@@ -72,6 +70,7 @@ proof fn closing_keeps_shape(places: [Int], flipped: [Int], one: Int, other: Int
   } else if high <= 0 {
     neighbors_leave_room(flipped, -high, -low)
   } else {
+    // On opposite sides, each stops at least half a step short of the middle.
     neighbors_leave_room(places, high, high)
     neighbors_leave_room(flipped, -low, -low)
   }
