@@ -115,47 +115,32 @@ fn Search.extend(
   taken: Taken,
 ) -> Bool {
   proved require @rival is none and @is_sound(before, dancing, fitting)
-  proved require are_dead_ends(@dead_ends, dancing, fitting)
-  proved require can_go_together(@chosen, dancing, fitting)
-  proved require every dancer: Dancer { taken[Int(dancer)] == is_in(dancer, @chosen) }
-  claim @chosen == old @chosen
-  claim @is_sound(before, dancing, fitting)
-  claim are_dead_ends(@dead_ends, dancing, fitting)
-  claim if (old @first) is not none { @first == old @first }
+  proved require can_go_together(@chosen, dancing, fitting) and are_taken(@chosen, taken)
+  claim @is_sound(before, dancing, fitting) and @follows(old self)
   claim if @rival is not none { result }
+
+  // A set of dancers is a dead end only if no way goes through it.
   claim every way: Way {
     if is_way(way, dancing, fitting) and respects(way, taken) { result }
   }
 
+  // No way that has the chosen groups is missed.
   claim every way: Way {
     if is_way(way, dancing, fitting) and includes(way, @chosen) { @has_met(before, way) }
   }
 
   next = dancing.first_where(dancer => not taken[Int(dancer)]) else {
     @note_way(before)
-    prove every way: Way {
-      if is_way(way, dancing, fitting) and includes(way, @chosen) { are_same_groups(@chosen, way) }
-    } by {
-      full_way_is_whole(way, @chosen, dancing, fitting)
-    }
-
+    proof nothing_can_be_added(@chosen, dancing, fitting)
     return true
   }
 
-  prove every way: Way {
-    if is_way(way, dancing, fitting) and includes(way, @chosen) { respects(way, taken) }
-  } by {
-    chosen_are_respected(way, @chosen, taken)
-  }
-
+  proof chosen_are_respected(@chosen, taken)
   if @dead_ends.has(taken) { return false }
 
   var has_way = false
   for at, group in fitting {
-    invariant @chosen == old @chosen and @rival is none
-    invariant @is_sound(before, dancing, fitting)
-    invariant are_dead_ends(@dead_ends, dancing, fitting)
-    invariant if (old @first) is not none { @first == old @first }
+    invariant @rival is none and @is_sound(before, dancing, fitting) and @follows(old self)
     invariant every way: Way {
       if is_way(way, dancing, fitting)
           and respects(way, taken)
@@ -167,14 +152,7 @@ fn Search.extend(
     if not group.has(next) or not is_free(taken, group) { continue }
     more = with_group(taken, group)
     proof one_more_goes_together(@chosen, group, dancing, fitting)
-    prove every way: Way {
-      if is_way(way, dancing, fitting) and respects(way, taken) and way.has(group) {
-        respects(way, more)
-      }
-    } by {
-      one_more_is_respected(way, group, taken, more)
-    }
-
+    proof one_more_is_respected(group, taken, more)
     @chosen.push(group)
     if @extend(before, dancing, fitting, more) { has_way = true }
     _ = @chosen.pop()

@@ -12,13 +12,24 @@ spec fn respects(way: [Group], taken: Taken) -> Bool {
   }
 }
 
+spec fn are_taken(chosen: [Group], taken: Taken) -> Bool {
+  every dancer in Dancer.all { taken[Int(dancer)] == is_in(dancer, chosen) }
+}
+
+// Tells whether all that the search has noted is true.
 spec fn Search.is_sound(self, before: Square, dancing: [Dancer], fitting: [Group]) -> Bool {
-  (if @first is some((way, effect)) {
-    is_way(way, dancing, fitting) and has_effect(before, way, effect)
-  })
+  are_dead_ends(@dead_ends, dancing, fitting)
+    and (if @first is some((way, effect)) {
+      is_way(way, dancing, fitting) and has_effect(before, way, effect)
+    })
     and (if @rival is some(rival) {
       is_way(rival, dancing, fitting) and @first is some((way, _)) and conflict(before, way, rival)
     })
+}
+
+// Tells whether the search is back at the same choices, and has kept any first way.
+spec fn Search.follows(self, earlier: Search) -> Bool {
+  @chosen == earlier.chosen and (earlier.first is none or @first == earlier.first)
 }
 
 spec fn are_dead_ends(dead_ends: Set<Taken>, dancing: [Dancer], fitting: [Group]) -> Bool {
@@ -43,16 +54,18 @@ spec fn uses_one_of(way: [Group], next: Dancer, fitting: [Group], count: Int) ->
   }
 }
 
-proof fn full_way_is_whole(way: [Group], chosen: [Group], dancing: [Dancer], fitting: [Group]) {
-  require is_way(way, dancing, fitting), includes(way, chosen)
+proof fn nothing_can_be_added(chosen: [Group], dancing: [Dancer], fitting: [Group]) {
   require every dancer in dancing { is_in(dancer, chosen) }
-  claim are_same_groups(chosen, way)
+  claim every way: Way {
+    if is_way(way, dancing, fitting) and includes(way, chosen) { are_same_groups(chosen, way) }
+  }
 }
 
-proof fn chosen_are_respected(way: [Group], chosen: [Group], taken: Taken) {
-  require are_separate(way), includes(way, chosen)
-  require every dancer: Dancer { taken[Int(dancer)] == is_in(dancer, chosen) }
-  claim respects(way, taken)
+proof fn chosen_are_respected(chosen: [Group], taken: Taken) {
+  require are_taken(chosen, taken)
+  claim every way: Way {
+    if are_separate(way) and includes(way, chosen) { respects(way, taken) }
+  }
 }
 
 proof fn one_more_goes_together(
@@ -70,11 +83,12 @@ proof fn one_more_goes_together(
   }
 }
 
-proof fn one_more_is_respected(way: [Group], group: Group, taken: Taken, more: Taken) {
-  require are_separate(way), way.has(group), respects(way, taken)
+proof fn one_more_is_respected(group: Group, taken: Taken, more: Taken) {
   require every dancer: Dancer {
     more[Int(dancer)] == (taken[Int(dancer)] or group.has(dancer))
   }
 
-  claim respects(way, more)
+  claim every way: Way {
+    if are_separate(way) and way.has(group) and respects(way, taken) { respects(way, more) }
+  }
 }
