@@ -17,6 +17,9 @@ const home = "G3v B3v / B4> . . G2< / G4> . . B2< / B1^ G1^"
 const lines = "G4v B4v G3v B3v / B1^ G1^ B2^ G2^"
 const eight_chain = "G4v B4v / B1^ G1^ / G3v B3v / B2^ G2^"
 const double_pass_thru = "G4v B4v / G3v B3v / B1^ G1^ / B2^ G2^"
+const right_waves = "B1^ G4v G1^ B4v / B2^ G3v G2^ B3v"
+const left_waves = "G4v B1^ B4v G1^ / G3v B2^ B3v G2^"
+const right_diamonds = "B1> . B2> / G1^ G2v G4^ G3v / B4< . B3<"
 const right_two_faced = "B1^ G1^ G4v B4v / B2^ G2^ G3v B3v"
 const left_two_faced = "G4v B4v B1^ G1^ / G3v B3v B2^ G2^"
 
@@ -42,15 +45,15 @@ test "Double Pass Thru passes two dancers, and the leaders still lead" {
 
 test "Box Circulate moves each dancer one place around their own box" {
   (from, to) = each(
-    ("B1^ G4v G1^ B4v / B2^ G3v G2^ B3v", "B2^ B1v G2^ G1v / G3^ G4v B3^ B4v"),
-    ("G4v B1^ B4v G1^ / G3v B2^ B3v G2^", "B1v B2^ G1v G2^ / G4v G3^ B4v B3^"),
+    (right_waves, "B2^ B1v G2^ G1v / G3^ G4v B3^ B4v"),
+    (left_waves, "B1v B2^ G1v G2^ / G4v G3^ B4v B3^"),
   )
   expect_ending(from, each("Box Circulate", "Split Circulate"), to)
 }
 
 test "Diamond Circulate swaps the points and the centers" {
   (from, to) = each(
-    ("B1> . B2> / G1^ G2v G4^ G3v / B4< . B3<", "G1> . G4> / B4^ B1v B3^ B2v / G2< . G3<"),
+    (right_diamonds, "G1> . G4> / B4^ B1v B3^ B2v / G2< . G3<"),
     ("B1< . B2< / G1v G2^ G4v G3^ / B4> . B3>", "G2< . G3< / B1v B4^ B2v B3^ / G1> . G4>"),
   )
   expect_ending(from, "Diamond Circulate", to)
@@ -82,6 +85,35 @@ test "Separate Around One to a Line ends between the dancers who stood still" {
 
 test "Half Sashay swaps partners without turning them" {
   expect_ending(lines, "Half Sashay", "B4v G4v B3v G3v / G1^ B1^ G2^ B2^")
+}
+
+test "the arrangements that no well-known sequence checks end as they should" {
+  same_sexes_facing = "B4v G4v B3v G3v / B1^ G1^ B2^ G2^"
+  two_faced = "G4^ B4^ G3v B3v / B1^ G1^ B2v G2v"
+  (from, call, to) = each(
+    (same_sexes_facing, "Slide Thru", "B1> G1< B2> G2< / B4< G4> B3< G3>"),
+    (lines, "Turn Thru", "G4^ B4^ G3^ B3^ / B1v G1v B2v G2v"),
+    (lines, "Trade", "B4^ G4^ B3^ G3^ / G1v B1v G2v B2v"),
+    (lines, "Boys Trade", "G4v B3^ G3v B4^ / B2v G1^ B1v G2^"),
+    (lines, "Ends Trade", "B3^ B4v G3v G4^ / G2v G1^ B2^ B1v"),
+    (two_faced, "Boys Trade", "G4^ B3^ G3v B4v / B2^ G1^ B1v G2v"),
+    (two_faced, "Ends Trade", "B3^ B4^ G3v G4v / G2^ G1^ B2v B1v"),
+    (lines, "Boys Run", "B4^ G4v B3^ G3v / G1^ B1v G2^ B2v"),
+    (lines, "Bend the Line", "B4> G3< / G4> B3< / B1> G2< / G1> B2<"),
+    (left_waves, "Swing Thru", "B4v G4^ G1v B1^ / B3v G3^ G2v B2^"),
+    (right_waves, "Spin the Top", "G4> / B1< / B4> / G1< / G3> / B2< / B3> / G2<"),
+    (right_waves, "Circulate", "B2^ G1v G2^ B1v / B3^ G4v G3^ B4v"),
+    (right_two_faced, "Circulate", "B2^ G2^ G1v B1v / B3^ G3^ G4v B4v"),
+    (right_diamonds, "Flip the Diamond", "G1> G4> / B1< B2< / B4> B3> / G2< G3<"),
+    ("B4v G4v / G1^ B3v G3^ B1v / G2^ B2^", "Extend", "G1^ B4v G3^ G4v / G2^ B3v B2^ B1v"),
+    (home, "Allemande Left", home),
+    (
+      "G4v B4v B3^ G3^ / G1v B1v B2^ G2^",
+      "Promenade",
+      "G4v B4v / B1> . . G3< / G1> . . B3< / B2^ G2^",
+    ),
+  )
+  expect_ending(from, call, to)
 }
 
 fn square_after(calls: Str) -> Square {
