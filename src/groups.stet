@@ -98,13 +98,12 @@ pub fn find(square: Square, named: [Dancer], call: Call) -> List<Group> {
   }
 
   var groups = List<Group>(), seen = Set<List<Move>>()
-  for index, arrangement in call.arrangements {
+  for arrangement in call.arrangements {
     invariant every moves in seen {
       any group in groups { group.moves == moves }
     }
 
     for at, spot in square.spots {
-      invariant every done in call.arrangements[..index] { has_all(square, named, done, 8, groups) }
       invariant has_all(square, named, arrangement, at, groups)
 
       placement = placement_onto(arrangement.roles[0].start, spot)

@@ -70,8 +70,10 @@ proof fn closing_keeps_shape(places: [Int], flipped: [Int], one: Int, other: Int
   } else if high <= 0 {
     neighbors_leave_room(flipped, -high, -low)
   } else {
-    // On opposite sides, each stops at least half a step short of the middle.
+    // On opposite sides, one stops at least half a step short of the middle.
     neighbors_leave_room(places, high, high)
+
+    // So does the other.
     neighbors_leave_room(flipped, -low, -low)
   }
 }
