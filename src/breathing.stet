@@ -44,10 +44,10 @@ fn Span.is_half_a_step_below(self, other: Span) -> Bool {
 type Growth = Int where it >= 0
 
 // The span that a group started in, and how much more room the group needs on each side of it.
-data Lane { span: Span, growth: Growth }
+data Lane { span: Span, growth: Growth, has_one_dancer: Bool }
 
 fn Lane.flipped(self) -> Lane {
-  Lane { span: Span { low: -@span.high, high: -@span.low }, growth: @growth }
+  Lane { ..self, span: Span { low: -@span.high, high: -@span.low } }
 }
 
 // Groups that start level with each other stay level, so they all get the most that any one needs.
@@ -63,7 +63,7 @@ fn shared_growth(lanes: [Lane], span: Span) -> Int {
 }
 
 // Returns how far a span that's wholly above the middle has to go, to leave room for itself and for
-// each lane that's nearer the middle. It also keeps ahead of a lane like it that's only half a step
+// each lane that's nearer the middle. It also keeps ahead of a lone dancer who's only half a step
 // nearer, so that dancers who stand still never pass each other.
 fn push_up(lanes: [Lane], span: Span) -> Int {
   claim result == pushed(lanes, span, lanes.size)
@@ -76,7 +76,9 @@ fn push_up(lanes: [Lane], span: Span) -> Int {
     if 0 < inner.span.high <= span.low {
       inner_push = if inner.span.low >= 0 { push_up(lanes, inner.span) } else { 0 }
       farthest = max(farthest, inner_push + inner.growth + growth)
-    } else if inner.span.low >= 0 and inner.span.is_half_a_step_below(span) {
+    } else if inner.has_one_dancer
+        and inner.span.low >= 0
+        and inner.span.is_half_a_step_below(span) {
       farthest = max(farthest, push_up(lanes, inner.span))
     }
   }
@@ -102,11 +104,12 @@ fn lane_of(team: [Dancer], before: Spots, after: Spots, axis: Axis) -> Lane {
   claim if team is [dancer] {
     result.span.low == axis.of(before[Int(dancer)].at) - 1
       and result.span.high == result.span.low + 2
+      and result.has_one_dancer
   }
 
   span = span_of(before, team, axis)
   extra_width = max(span_of(after, team, axis).width() - span.width(), 0)
-  Lane { span, growth: extra_width.ceil_div(2) }
+  Lane { span, growth: extra_width.ceil_div(2), has_one_dancer: team.size == 1 }
 }
 
 // Each team is pushed as a whole, so it keeps the shape that its picture gave it.

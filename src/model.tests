@@ -71,7 +71,7 @@ fn members(groups: [Group]) -> List<Dancer> {
 }
 
 // The floor that a team started on, and how much wider the team has become on each side.
-data Claimed { near: Int, far: Int, growth: Int }
+data Claimed { near: Int, far: Int, growth: Int, size: Int }
 
 // Pushes each team on the positive side outward, half a step at a time, until all have room.
 fn pushes(teams: [Claimed]) -> List<Int> {
@@ -95,7 +95,7 @@ fn is_cramped(teams: [Claimed], pushed: [Int], index: Int) -> Bool {
     is_inside = 0 < other.far <= team.near
     if is_inside and spare < pushed[at] + other.growth { return true }
 
-    is_just_behind = other.near == team.near - 1 and other.far == team.far - 1
+    is_just_behind = other.size == 1 and other.near == team.near - 1 and other.far == team.far - 1
     if is_just_behind and pushed[index] < pushed[at] { return true }
   }
 
@@ -114,7 +114,7 @@ fn breathed(before: [Int], pictured: [Int], teams: [List<Dancer>]) -> List<Int> 
     claimed = teams.map(team => {
       (near, far) = extent(before.map(place => side * place), team)
       (low, high) = extent(pictured, team)
-      Claimed { near, far, growth: max(high - low - (far - near) + 1, 0) / 2 }
+      Claimed { near, far, growth: max(high - low - (far - near) + 1, 0) / 2, size: team.size }
     })
 
     for index, push in pushes(claimed) {

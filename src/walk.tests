@@ -113,3 +113,10 @@ test "the magic module turns a zero box into zero lines, a quarter turn around" 
     "{to_a_zero_box},Swing Thru,Girls Circulate,Boys Trade,Boys Run,Bend the Line"
   ) == square_after_calls(to_zero_lines).turned(1)
 }
+
+test "dancers who stand out stay side by side when a group beside them grows" {
+  after = square_after_calls(
+    "Heads Star Thru,Centers Swing Thru,Head Boys Trade,Extend,Circulate,Girls Hinge,Boys Turn Thru"
+  )
+  expect after.spot(:girl_3).at.x - after.spot(:girl_2).at.x == 2
+}

@@ -23,7 +23,7 @@ spec fn pushed(lanes: [Lane], span: Span, count: Int) -> Int {
   if 0 < inner.span.high <= span.low {
     inner_push = if inner.span.low >= 0 { pushed(lanes, inner.span, lanes.size) } else { 0 }
     max(so_far, inner_push + inner.growth + most_growth(lanes, span))
-  } else if inner.span.low >= 0 and is_just_below(inner.span, span) {
+  } else if inner.has_one_dancer and inner.span.low >= 0 and is_just_below(inner.span, span) {
     max(so_far, pushed(lanes, inner.span, lanes.size))
   } else {
     so_far
@@ -36,8 +36,16 @@ spec fn pushed_either_way(lanes: [Lane], flipped: [Lane], index: Int) -> Int {
   if lanes[index].span.high <= 0 { -pushed(flipped, flipped[index].span, flipped.size) } else { 0 }
 }
 
+spec fn is_lone(lane: Lane) -> Bool { lane.has_one_dancer and lane.span.high == lane.span.low + 2 }
+
+spec fn are_flipped(one: Lane, other: Lane) -> Bool {
+  other.span.low == -one.span.high
+    and other.span.high == -one.span.low
+    and other.has_one_dancer == one.has_one_dancer
+}
+
 proof fn outer_lane_goes_further(lanes: [Lane], index: Int, span: Span, count: Int) {
-  require 0 <= index < count <= lanes.size, lanes[index].span.low >= 0
+  require 0 <= index < count <= lanes.size, lanes[index].span.low >= 0, lanes[index].has_one_dancer
   require lanes[index].span.high <= span.low or is_just_below(lanes[index].span, span)
   claim pushed(lanes, span, count) >= pushed(lanes, lanes[index].span, lanes.size)
 
@@ -46,11 +54,9 @@ proof fn outer_lane_goes_further(lanes: [Lane], index: Int, span: Span, count: I
 
 proof fn two_narrow_lanes_stay_in_order(lanes: [Lane], flipped: [Lane], i: Int, j: Int) {
   require 0 <= i < lanes.size, 0 <= j < lanes.size, flipped.size == lanes.size
-  require every k in 0..lanes.size {
-    flipped[k].span.low == -lanes[k].span.high and flipped[k].span.high == -lanes[k].span.low
-  }
+  require every k in 0..lanes.size { are_flipped(lanes[k], flipped[k]) }
 
-  require lanes[i].span.high == lanes[i].span.low + 2, lanes[j].span.high == lanes[j].span.low + 2
+  require is_lone(lanes[i]), is_lone(lanes[j])
   require lanes[i].span.low <= lanes[j].span.low
   claim pushed_either_way(lanes, flipped, i) <= pushed_either_way(lanes, flipped, j)
 
@@ -77,15 +83,11 @@ spec fn are_shifted(before: Spots, after: Spots, axis: Axis, team: [Dancer], shi
 
 proof fn narrow_lanes_stay_in_order(lanes: [Lane], flipped: [Lane]) {
   require flipped.size == lanes.size
-  require every k in 0..lanes.size {
-    flipped[k].span.low == -lanes[k].span.high and flipped[k].span.high == -lanes[k].span.low
-  }
+  require every k in 0..lanes.size { are_flipped(lanes[k], flipped[k]) }
 
   claim every i in 0..lanes.size {
     every j in 0..lanes.size {
-      if lanes[i].span.high == lanes[i].span.low + 2
-          and lanes[j].span.high == lanes[j].span.low + 2
-          and lanes[i].span.low <= lanes[j].span.low {
+      if is_lone(lanes[i]) and is_lone(lanes[j]) and lanes[i].span.low <= lanes[j].span.low {
         pushed_either_way(lanes, flipped, i) <= pushed_either_way(lanes, flipped, j)
       }
     }
