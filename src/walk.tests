@@ -120,3 +120,8 @@ test "dancers who stand out stay side by side when a group beside them grows" {
   )
   expect after.spot(:girl_3).at.x - after.spot(:girl_2).at.x == 2
 }
+
+test "the sides stay together when the centers hinge between them" {
+  expect square_after_calls("Heads Star Thru,Centers Touch 1/4,Centers Hinge")
+    == square_after_calls("Heads Star Thru,Centers Step to a Wave,Centers Trade")
+}
