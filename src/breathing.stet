@@ -5,7 +5,7 @@
 // no direction is treated differently from another.
 part rules/breathing, proofs/making_room, proofs/closing_up
 
-import ./floor { Point, step }
+import ./floor { Point, Spot, step }
 import ./groups { Group, Move, are_separate, is_in }
 import ./square { Dancer, Spots, Square }
 
@@ -237,6 +237,15 @@ pub fn move(square: Square, moving: [Group]) -> Spots {
     every other: Dancer {
       if are_separate(moving) and not is_in(one, moving) and not is_in(other, moving) {
         keep_order(square.spots, result, one, other)
+      }
+    }
+  }
+
+  // Nor are two of them parted, if they stand shoulder to shoulder.
+  claim every one: Dancer {
+    every other: Dancer {
+      if are_separate(moving) and not is_in(one, moving) and not is_in(other, moving) {
+        stay_side_by_side(square.spots, result, one, other)
       }
     }
   }

@@ -35,3 +35,20 @@ spec fn keep_order(before: Spots, after: Spots, one: Dancer, other: Dancer) -> B
       after[Int(other)].at.y - after[Int(one)].at.y,
     )
 }
+
+// Tells whether `other` is just to the east or the north, as a partner or as the next in a wave.
+spec fn is_beside(one: Spot, other: Spot) -> Bool {
+  east = other.at.x - one.at.x
+  north = other.at.y - one.at.y
+  if one.facing is :north | :south {
+    other.facing is :north | :south and east == 2 and north == 0
+  } else {
+    other.facing is :east | :west and east == 0 and north == 2
+  }
+}
+
+spec fn stay_side_by_side(before: Spots, after: Spots, one: Dancer, other: Dancer) -> Bool {
+  if is_beside(before[Int(one)], before[Int(other)]) {
+    is_beside(after[Int(one)], after[Int(other)])
+  }
+}
