@@ -25,6 +25,12 @@ fn Axis.point(self, place: Int) -> Point {
   }
 }
 
+// Tells whether `other` is a step further along, and both have their shoulders on the axis.
+fn Axis.has_side_by_side(self, one: Spot, other: Spot) -> Bool {
+  other.at == one.at.plus(@point(step))
+    and [one, other].all(spot => (spot.facing is :north | :south) == (self is :x))
+}
+
 // The strip of floor that some dancers take up, along one axis.
 data Span { low: Int, high: Int } where low < high
 
@@ -100,16 +106,45 @@ fn push(lanes: [Lane], flipped: [Lane], index: Int) -> Int {
   }
 }
 
-fn lane_of(team: [Dancer], before: Spots, after: Spots, axis: Axis) -> Lane {
+// Returns the places where the shoulders of two lone dancers meet.
+fn joints_of(teams: [List<Dancer>], spots: Spots, axis: Axis) -> List<Int> {
+  claim are_joints(result, teams, spots, axis)
+
+  alone = teams.filter(team => team.size == 1).map(team => spots[Int(team[0])])
+  alone
+    .filter(one => alone.any(other => axis.has_side_by_side(one, other)))
+    .map(one => axis.of(one.at) + step / 2)
+}
+
+// Follows dancers who are side by side toward the middle, and returns where they end.
+fn anchor(joints: [Int], place: Int) -> Int {
+  claim result == anchored(joints, place)
+
+  inward = place - place.sign()
+  if place != 0 and (joints.has(place) or joints.has(inward)) {
+    anchor(joints, inward)
+  } else {
+    place
+  }
+}
+
+// Lone dancers who are side by side share the lane of the innermost, so that nothing parts them.
+fn lane_of(team: [Dancer], joints: [Int], before: Spots, after: Spots, axis: Axis) -> Lane {
   claim if team is [dancer] {
-    result.span.low == axis.of(before[Int(dancer)].at) - 1
+    result.span.low == anchored(joints, axis.of(before[Int(dancer)].at)) - 1
       and result.span.high == result.span.low + 2
       and result.has_one_dancer
   }
 
+  if team is [dancer] {
+    place = anchor(joints, axis.of(before[Int(dancer)].at))
+    span = Span { low: place - step / 2, high: place + step / 2 }
+    return Lane { span, growth: 0, has_one_dancer: true }
+  }
+
   span = span_of(before, team, axis)
   extra_width = max(span_of(after, team, axis).width() - span.width(), 0)
-  Lane { span, growth: extra_width.ceil_div(2), has_one_dancer: team.size == 1 }
+  Lane { span, growth: extra_width.ceil_div(2), has_one_dancer: false }
 }
 
 // Each team is pushed as a whole, so it keeps the shape that its picture gave it.
@@ -117,9 +152,13 @@ fn make_room(edit spots: Spots, before: Spots, teams: [List<Dancer>], axis: Axis
   claim slide_along(axis, old spots, spots)
   claim if are_teams(teams) { stay_whole(teams, old spots, spots, axis) }
   claim if are_teams(teams) { loners_spread_out(teams, before, old spots, spots, axis) }
+  claim if are_teams(teams) {
+    neighbors_stay_together(teams, before, old spots, spots, axis)
+  }
 
   moved = spots
-  lanes = teams.map(team => lane_of(team, before, moved, axis))
+  joints = joints_of(teams, before, axis)
+  lanes = teams.map(team => lane_of(team, joints, before, moved, axis))
   flipped = lanes.map(lane => lane.flipped())
   for index, team in teams {
     shift = axis.point(push(lanes, flipped, index))
@@ -138,6 +177,7 @@ fn make_room(edit spots: Spots, before: Spots, teams: [List<Dancer>], axis: Axis
   }
 
   proof narrow_lanes_stay_in_order(lanes, flipped)
+  proof anchors_stay_in_order(joints, before, axis)
 }
 
 // Returns how much of the floor between the middle and `place` has nobody on it.

@@ -107,6 +107,25 @@ fn extent(places: [Int], team: [Dancer]) -> (Int, Int) {
   (sorted[0] - 1, sorted[sorted.size - 1] + 1)
 }
 
+// Returns where each dancer counts as standing, from west to east. If lone dancers are shoulder to
+// shoulder, any lone dancer within their reach counts as standing at its inner end.
+fn counted_places(square: Square, teams: [List<Dancer>]) -> List<Int> {
+  alone = Dancer.all.filter(dancer => teams.has([dancer]))
+  abreast = alone.map(dancer => square.spot(dancer)).filter(spot => spot.facing is :north | :south)
+  var places = square.spots.map(spot => Int(spot.at.x))
+  for _ in abreast {
+    for west in abreast {
+      if not abreast.any(east => east.at == Point { x: west.at.x + 2, y: west.at.y }) { continue }
+      for dancer in alone {
+        edit place = places[Int(dancer)]
+        if west.at.x <= place <= west.at.x + 2 { place = min(max(0, west.at.x), west.at.x + 2) }
+      }
+    }
+  }
+
+  places
+}
+
 // Breathes along one axis. The negative side is done as a mirror image of the positive one.
 fn breathed(before: [Int], pictured: [Int], teams: [List<Dancer>]) -> List<Int> {
   var places = copy pictured
@@ -144,8 +163,8 @@ fn ending_of(square: Square, way: [Group]) -> (Spots, [Hands; 8]) {
 
   var teams = way.map(group => members([group]))
   for dancer in Dancer.all.filter(dancer => not members(way).has(dancer)) { teams.push([dancer]) }
-  xs = breathed(square.spots.map(spot => Int(spot.at.x)), spots.map(spot => Int(spot.at.x)), teams)
-  ys = breathed(square.spots.map(spot => Int(spot.at.y)), spots.map(spot => Int(spot.at.y)), teams)
+  xs = breathed(counted_places(square, teams), spots.map(spot => Int(spot.at.x)), teams)
+  ys = breathed(counted_places(turned(square, 1), teams), spots.map(spot => Int(spot.at.y)), teams)
   for index in 0..8 { spots[index].at = Point { x: xs[index], y: ys[index] } }
   (spots, hands)
 }

@@ -129,6 +129,81 @@ spec fn loners_spread_out(
   }
 }
 
+spec fn anchored(joints: [Int], place: Int) -> Int {
+  claim min(place, 0) <= result <= max(place, 0)
+  decreases max(place, -place)
+
+  if place > 0 and (joints.has(place) or joints.has(place - 1)) {
+    anchored(joints, place - 1)
+  } else if place < 0 and (joints.has(place) or joints.has(place + 1)) {
+    anchored(joints, place + 1)
+  } else {
+    place
+  }
+}
+
+proof fn two_anchors_stay_in_order(joints: [Int], low: Int, high: Int) {
+  require low <= high
+  claim anchored(joints, low) <= anchored(joints, high)
+  decreases high - low
+
+  if low < high { two_anchors_stay_in_order(joints, low, high - 1) }
+}
+
+proof fn a_joint_has_one_anchor(joints: [Int], low: Int) {
+  claim if joints.has(low + 1) { anchored(joints, low) == anchored(joints, low + 2) }
+  prove if joints.has(low + 1) { anchored(joints, low) == anchored(joints, low + 1) }
+}
+
+proof fn anchors_stay_in_order(joints: [Int], spots: Spots, axis: Axis) {
+  claim every i in 0..8 {
+    every j in 0..8 {
+      one = axis.of(spots[i].at)
+      other = axis.of(spots[j].at)
+      (one > other or anchored(joints, one) <= anchored(joints, other))
+        and if other == one + 2 and joints.has(one + 1) {
+          anchored(joints, one) == anchored(joints, other)
+        }
+    }
+  } by {
+    a_joint_has_one_anchor(joints, axis.of(spots[i].at))
+    if axis.of(spots[i].at) <= axis.of(spots[j].at) {
+      two_anchors_stay_in_order(joints, axis.of(spots[i].at), axis.of(spots[j].at))
+    }
+  }
+}
+
+spec fn are_neighbors(spots: Spots, axis: Axis, one: Dancer, other: Dancer) -> Bool {
+  is_beside(spots[Int(one)], spots[Int(other)]) and distance(spots, axis, Int(one), Int(other)) == 2
+}
+
+spec fn are_joints(joints: [Int], teams: [List<Dancer>], spots: Spots, axis: Axis) -> Bool {
+  every one in teams {
+    every other in teams {
+      if one.size == 1 and other.size == 1 and are_neighbors(spots, axis, one[0], other[0]) {
+        joints.has(axis.of(spots[Int(one[0])].at) + 1)
+      }
+    }
+  }
+}
+
+spec fn neighbors_stay_together(
+  teams: [List<Dancer>],
+  before: Spots,
+  from: Spots,
+  to: Spots,
+  axis: Axis,
+) -> Bool {
+  every one in teams {
+    every other in teams {
+      if one.size == 1 and other.size == 1 and are_neighbors(before, axis, one[0], other[0]) {
+        distance(to, axis, Int(one[0]), Int(other[0]))
+          == distance(from, axis, Int(one[0]), Int(other[0]))
+      }
+    }
+  }
+}
+
 spec fn is_placed(spots: Spots, moves: [Move]) -> Bool {
   every one in moves { spots[Int(one.dancer)] == one.to }
 }
@@ -189,7 +264,8 @@ spec fn loners_keep_order(
       if is_loner(teams, one)
           and is_loner(teams, other)
           and was == distance(from, axis, Int(one), Int(other)) {
-        keeps_order(was, distance(to, axis, Int(one), Int(other)))
+        now = distance(to, axis, Int(one), Int(other))
+        keeps_order(was, now) and if are_neighbors(before, axis, one, other) { now == was }
       }
     }
   }
