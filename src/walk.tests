@@ -1,3 +1,4 @@
+import ./drawn { drawn }
 import ./mainstream { called }
 
 const definitions = """
@@ -124,4 +125,20 @@ test "dancers who stand out stay side by side when a group beside them grows" {
 test "the sides stay together when the centers hinge between them" {
   expect square_after_calls("Heads Star Thru,Centers Touch 1/4,Centers Hinge")
     == square_after_calls("Heads Star Thru,Centers Step to a Wave,Centers Trade")
+}
+
+test "the centers close up to a box when their wave hinges between the sides" {
+  expect square_after_calls("Heads Pass the Ocean,Centers Hinge,Centers Hinge")
+    == square_after_calls("Heads Pass the Ocean,Centers Trade")
+}
+
+test "the points of diamonds close up when the centers recycle" {
+  expect square_after_calls("{to_a_zero_box},Swing Thru,Centers Hinge,Centers Recycle")
+    == drawn("G3> G2> / B3v B2v / B4^ B1^ / G4< G1<")
+}
+
+test "a diamond that's made between the sides can be danced" {
+  expect called(
+    "Heads Pass the Ocean,Head Girls Hinge,Head Girls U-Turn Back,Heads Diamond Circulate"
+  ).verdict is :finished(_)
 }
