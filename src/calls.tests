@@ -17,6 +17,7 @@ const home = "G3v B3v / B4> . . G2< / G4> . . B2< / B1^ G1^"
 const lines = "G4v B4v G3v B3v / B1^ G1^ B2^ G2^"
 const eight_chain = "G4v B4v / B1^ G1^ / G3v B3v / B2^ G2^"
 const double_pass_thru = "G4v B4v / G3v B3v / B1^ G1^ / B2^ G2^"
+const quarter_tag = "B4v G4v / G1^ B3v G3^ B1v / G2^ B2^"
 const right_waves = "B1^ G4v G1^ B4v / B2^ G3v G2^ B3v"
 const left_waves = "G4v B1^ B4v G1^ / G3v B2^ B3v G2^"
 const right_diamonds = "B1> . B2> / G1^ G2v G4^ G3v / B4< . B3<"
@@ -105,7 +106,7 @@ test "the arrangements that no well-known sequence checks end as they should" {
     (right_waves, "Circulate", "B2^ G1v G2^ B1v / B3^ G4v G3^ B4v"),
     (right_two_faced, "Circulate", "B2^ G2^ G1v B1v / B3^ G3^ G4v B4v"),
     (right_diamonds, "Flip the Diamond", "G1> G4> / B1< B2< / B4> B3> / G2< G3<"),
-    ("B4v G4v / G1^ B3v G3^ B1v / G2^ B2^", "Extend", "G1^ B4v G3^ G4v / G2^ B3v B2^ B1v"),
+    (quarter_tag, "Extend", "G1^ B4v G3^ G4v / G2^ B3v B2^ B1v"),
     (home, "Allemande Left", home),
     (
       "G4v B4v B3^ G3^ / G1v B1v B2^ G2^",
@@ -146,4 +147,49 @@ test "calls that mean the same end alike" {
     (waves, "Hinge,Hinge", "Trade"),
   )
   expect square_after("{start},{one}") == square_after("{start},{other}")
+}
+
+// Lists how many half steps the dancers stand from the middle, whichever way the square lies.
+fn floor_plan(square: Square) -> Text {
+  plans = [square, square.turned(1)].map(lying => {
+    distances = Set.of(lying.spots.map(spot => "{spot.at.x.abs()},{spot.at.y.abs()}"))
+    distances.keys().sorted().join(" ")
+  })
+
+  plans.min() else panic("there are two")
+}
+
+test "whatever the heads do between the sides, the square is in a formation that callers know" {
+  calls = mainstream()
+  var spoken = List<Text>()
+  for who in ["Heads", "Head Boys", "Head Girls"] {
+    for name in [
+      "Face Right", "Trade", "Hinge", "Turn Thru", "Veer Left", "Step to a Wave", "Pass the Ocean",
+      "Spin the Top", "Recycle", "Bend the Line", "Wheel and Deal", "Flip the Diamond",
+    ] {
+      spoken.push("{who} {name}")
+    }
+  }
+
+  var reached: List<Square> = [square_after("Heads Star Thru")], at = 0
+  var seen = Set.of(reached.map(square => square.spots)), plans = Set<Text>()
+  while at < reached.size {
+    for call in spoken {
+      walked = walk.walk(reached[at], calls, [call])
+      expect walked.verdict is not :stopped(:collision(_))
+      [step] = walked.steps else continue
+      if seen.add(step.after.spots) { reached.push(step.after) }
+      plans.add(floor_plan(step.after))
+    }
+
+    at += 1
+  }
+
+  expect plans == Set.of([
+    floor_plan(drawn(double_pass_thru)),
+    floor_plan(drawn(quarter_tag)),
+    "0,1 0,3 1,5",  // a line, with a couple at each end
+    "0,1 1,3 2,0",  // a diamond, with a couple beside each center
+    "0,1 2,0 4,1",  // a diamond, with a couple beyond each point
+  ])
 }
