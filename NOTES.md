@@ -16,6 +16,7 @@
 ## Other rules that a caller would notice
 - From a squared set, if a call is for four dancers who face each other across it, usually the heads or the sides, and its pictures give them no way to dance where they stand, they step into the middle for it. They step back out if they end in the middle box, facing toward or away from where they came from, with the other four still at the sides.
 - The square always closes up, so a `from` picture that needs a wholly empty row or column between dancers never fits.
+- A group that gets narrower gives back the floor that it left, even if others stand in the same rows or files. Dancers come in by half steps, as long as nobody collides, no group is bent, and no two who stand out draw level.
 - Room is made only for a group that changes shape. Dancers who walk onto each other, even by half a step, collide, and the call is impossible. Only where dancers end is checked, and not their paths.
 - A group ends in the shape of its `to` picture, less any empty floor that closes up. Dancers who stand out may be moved by the making of room, but never turn or pass each other, and two who are shoulder to shoulder stay so.
 - Two ways conflict if they end with any dancer on another spot, facing another way, or having started or ended with another hand. A way that collides still counts as a way. A group that would leave other dancers stranded doesn't.

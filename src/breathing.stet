@@ -1,9 +1,9 @@
 // Moves groups of dancers, and lets the square breathe as real dancers do: it spreads out to make
 // room for a group that has changed shape, and closes up any space that's left empty.
 //
-// East-west and north-south are worked out separately, and always from the middle outward, so that
-// no direction is treated differently from another.
-part rules/breathing, proofs/making_room, proofs/closing_up
+// East-west and north-south are worked out separately, and always by distance from the middle, so
+// that no direction is treated differently from another.
+part rules/breathing, proofs/making_room, proofs/squeezing, proofs/closing_up
 
 import ./floor { Point, Spot, step }
 import ./groups { Group, Move, are_separate, is_in }
@@ -180,6 +180,14 @@ fn make_room(edit spots: Spots, before: Spots, teams: [List<Dancer>], axis: Axis
   proof anchors_stay_in_order(joints, before, axis)
 }
 
+fn spread_out(edit spots: Spots, before: Spots, teams: [List<Dancer>]) {
+  claim face_alike(old spots, spots)
+  claim if are_teams(teams) { is_spread_out(teams, before, old spots, spots) }
+
+  make_room(edit spots, before, teams, :x)
+  make_room(edit spots, before, teams, :y)
+}
+
 // Returns how much of the floor between the middle and `place` has nobody on it.
 fn empty_below(places: [Int], place: Int) -> Int {
   proved require places.is_sorted() and places.has(place) and place >= 0
@@ -217,16 +225,96 @@ fn close_up(edit spots: Spots, axis: Axis) {
   proof closing_keeps_every_shape(old spots, spots, axis, places, flipped)
 }
 
-fn breathe(edit spots: Spots, before: Spots, teams: [List<Dancer>], axis: Axis) {
-  claim slide_along(axis, old spots, spots)
-  claim if are_teams(teams) {
-    every team in teams { keep_their_shape(team, old spots, spots, axis) }
+// Returns the half steps of floor that teams have given up by getting narrower. Each is given by
+// its distance from the middle, and the farthest comes first.
+fn vacated(before: Spots, after: Spots, teams: [List<Dancer>], axis: Axis) -> List<Int> {
+  var strips = Set<Int>()
+  for team in teams {
+    span = span_of(after, team, axis)
+    for spare in 0..(span_of(before, team, axis).width() - span.width()) / 2 {
+      for low in [span.high + spare, span.low - spare - 1] { strips.add(max(low, -low - 1)) }
+    }
   }
 
-  claim if are_teams(teams) { loners_keep_order(teams, before, old spots, spots, axis) }
+  strips.keys().sorted().reversed()
+}
 
-  make_room(edit spots, before, teams, axis)
-  close_up(edit spots, axis)
+// Moves everyone who's at least `reach` from the middle half a step toward it.
+fn drawn_in(spots: Spots, axis: Axis, reach: Int) -> Spots {
+  claim are_drawn_in(spots, result, axis, reach, 8)
+
+  var nearer = spots
+  for at in 0..8 {
+    invariant are_drawn_in(spots, nearer, axis, reach, at)
+
+    place = axis.of(spots[at].at)
+    if place.abs() >= reach { nearer[at].at = spots[at].at.minus(axis.point(place.sign())) }
+  }
+
+  nearer
+}
+
+fn offset(spots: Spots, axis: Axis, one: Dancer, other: Dancer) -> Int {
+  claim result == distance(spots, axis, Int(one), Int(other))
+
+  axis.of(spots[Int(other)].at) - axis.of(spots[Int(one)].at)
+}
+
+// Tells whether each team is whole, lone dancers are in the same order, and nobody collides.
+fn is_harmless(from: Spots, to: Spots, teams: [List<Dancer>], axis: Axis) -> Bool {
+  claim if result {
+    stay_whole(teams, from, to, axis) and loners_stay_in_order(teams, from, to, axis)
+  }
+
+  for team in teams {
+    if team.any(one => offset(to, axis, team[0], one) != offset(from, axis, team[0], one)) {
+      return false
+    }
+
+    for other in teams {
+      if team is [one]
+          and other is [two]
+          and offset(to, axis, one, two).sign() != offset(from, axis, one, two).sign() {
+        return false
+      }
+    }
+  }
+
+  square.colliding(to).is_empty()
+}
+
+// Takes out the vacated floor along one axis. Dancers who stand elsewhere on a strip of it come in
+// too if they can, and otherwise they stay while those beyond them come in.
+fn squeezed(spots: Spots, before: Spots, teams: [List<Dancer>], axis: Axis) -> Spots {
+  claim slide_along(axis, spots, result) and only_tighten(teams, spots, result, axis)
+
+  var tighter = spots
+  for strip in vacated(before, spots, teams, axis) {
+    invariant slide_along(axis, spots, tighter) and only_tighten(teams, spots, tighter, axis)
+
+    for reach in strip..strip + step + 1 {
+      invariant slide_along(axis, spots, tighter) and only_tighten(teams, spots, tighter, axis)
+
+      nearer = drawn_in(tighter, axis, reach)
+      if is_harmless(tighter, nearer, teams, axis) {
+        tighter = nearer
+        break
+      }
+    }
+  }
+
+  tighter
+}
+
+// Closes up around the teams that got narrower, even where others stand in the same rows or files.
+// Both axes start from the same spots, so that neither is favored.
+fn squeeze(edit spots: Spots, before: Spots, teams: [List<Dancer>]) {
+  claim is_squeezed(teams, old spots, spots)
+
+  var tighter = squeezed(spots, before, teams, :x)
+  north_south = squeezed(spots, before, teams, :y)
+  for at in 0..8 { tighter[at].at.y = north_south[at].at.y }
+  if Square.of(tighter) is some(clear) { spots = clear.spots }
 }
 
 // Returns where the pictures alone would put everyone.
@@ -293,13 +381,28 @@ pub fn move(square: Square, moving: [Group]) -> Spots {
   var spots = placed(square, moving)
   spec pictured = spots
   teams = teams_of(moving)
-  breathe(edit spots, square.spots, teams, :x)
-  spec halfway = spots
-  breathe(edit spots, square.spots, teams, :y)
+  spread_out(edit spots, square.spots, teams)
+  spec roomy = spots
+  squeeze(edit spots, square.spots, teams)
+  spec tight = spots
+  close_up(edit spots, :x)
+  close_up(edit spots, :y)
+  prove is_closed_up(tight, spots)
   prove every i in 0..moving.size {
     if are_separate(moving) { has_shape(spots, moving[i]) }
   } by {
-    both_axes_keep_the_shape(moving[i], teams[i], pictured, halfway, spots)
+    breathing_keeps_the_shape(moving[i], teams, i, square.spots, pictured, roomy, tight, spots)
+  }
+
+  prove every one in Dancer.all {
+    every other in Dancer.all {
+      if are_separate(moving) and not is_in(one, moving) and not is_in(other, moving) {
+        keep_order(square.spots, spots, one, other)
+          and stay_side_by_side(square.spots, spots, one, other)
+      }
+    }
+  } by {
+    breathing_keeps_the_order(one, other, teams, square.spots, pictured, roomy, tight, spots)
   }
 
   spots

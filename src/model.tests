@@ -112,7 +112,7 @@ fn extent(places: [Int], team: [Dancer]) -> (Int, Int) {
 fn counted_places(square: Square, teams: [List<Dancer>]) -> List<Int> {
   alone = Dancer.all.filter(dancer => teams.has([dancer]))
   abreast = alone.map(dancer => square.spot(dancer)).filter(spot => spot.facing is :north | :south)
-  var places = square.spots.map(spot => Int(spot.at.x))
+  var places = xs_of(square.spots)
   for _ in abreast {
     for west in abreast {
       if not abreast.any(east => east.at == Point { x: west.at.x + 2, y: west.at.y }) { continue }
@@ -126,8 +126,8 @@ fn counted_places(square: Square, teams: [List<Dancer>]) -> List<Int> {
   places
 }
 
-// Breathes along one axis. The negative side is done as a mirror image of the positive one.
-fn breathed(before: [Int], pictured: [Int], teams: [List<Dancer>]) -> List<Int> {
+// Makes room along one axis. The negative side is done as a mirror image of the positive one.
+fn spread(before: [Int], pictured: [Int], teams: [List<Dancer>]) -> List<Int> {
   var places = copy pictured
   for side in [1, -1] {
     claimed = teams.map(team => {
@@ -141,7 +141,51 @@ fn breathed(before: [Int], pictured: [Int], teams: [List<Dancer>]) -> List<Int> 
     }
   }
 
-  // Takes out each empty half step of floor, from the outside in.
+  places
+}
+
+fn have_room(xs: [Int], ys: [Int]) -> Bool {
+  every i in 0..8 {
+    every j in 0..i {
+      not bump(Point { x: xs[i], y: ys[i] }, Point { x: xs[j], y: ys[j] })
+    }
+  }
+}
+
+// Tells whether a team would cover this half step of floor, on either side of the middle, only if
+// it were still as wide as before.
+fn has_left(team: [Dancer], strip: Int, before: [Int], places: [Int]) -> Bool {
+  (near, far) = extent(before, team)
+  (low, high) = extent(places, team)
+  lost = (far - near - (high - low)) / 2
+  [strip, -strip - 1].any(at => low - lost <= at < high + lost and not (low <= at < high))
+}
+
+fn keep_together(teams: [List<Dancer>], was: [Int], now: [Int]) -> Bool {
+  alone = Dancer.all.filter(dancer => teams.has([dancer])).map(dancer => Int(dancer))
+  teams.all(team => Set.of(team.map(dancer => now[Int(dancer)] - was[Int(dancer)])).size == 1)
+    and alone.all(i => alone.all(j => (was[i] < was[j]) == (now[i] < now[j])))
+}
+
+// Takes out each half step that a team has left, from the outside in, by moving as many dancers as
+// can move. `across` has their places on the other axis.
+fn tightened(before: [Int], roomy: [Int], across: [Int], teams: [List<Dancer>]) -> List<Int> {
+  var places = copy roomy
+  for strip in reverse 0..=(roomy.map(place => place.abs()).max() else 0) {
+    if not teams.any(team => has_left(team, strip, before, roomy)) { continue }
+    choices = [strip, strip + 1, strip + 2].map(
+      least => places.map(place => if place.abs() < least { place } else { place - place.sign() })
+    )
+    possible = choices.filter(now => have_room(now, across) and keep_together(teams, places, now))
+    if possible is [most, ..] { places = most }
+  }
+
+  places
+}
+
+// Takes out each empty half step of floor, from the outside in.
+fn closed(open: [Int]) -> List<Int> {
+  var places = copy open
   for side in [1, -1] {
     for strip in reverse 0..(places.map(place => side * place).max() else 0) {
       if places.any(place => side * place == strip or side * place == strip + 1) { continue }
@@ -154,6 +198,10 @@ fn breathed(before: [Int], pictured: [Int], teams: [List<Dancer>]) -> List<Int> 
   places
 }
 
+fn xs_of(spots: Spots) -> List<Int> { spots.map(spot => Int(spot.at.x)) }
+
+fn ys_of(spots: Spots) -> List<Int> { spots.map(spot => Int(spot.at.y)) }
+
 fn ending_of(square: Square, way: [Group]) -> (Spots, [Hands; 8]) {
   var spots = square.spots, hands = [Hands {}; 8]
   for move in way.flat_map(group => group.moves) {
@@ -163,8 +211,13 @@ fn ending_of(square: Square, way: [Group]) -> (Spots, [Hands; 8]) {
 
   var teams = way.map(group => members([group]))
   for dancer in Dancer.all.filter(dancer => not members(way).has(dancer)) { teams.push([dancer]) }
-  xs = breathed(counted_places(square, teams), spots.map(spot => Int(spot.at.x)), teams)
-  ys = breathed(counted_places(turned(square, 1), teams), spots.map(spot => Int(spot.at.y)), teams)
+  roomy_xs = spread(counted_places(square, teams), xs_of(spots), teams)
+  roomy_ys = spread(counted_places(turned(square, 1), teams), ys_of(spots), teams)
+  tight_xs = tightened(xs_of(square.spots), roomy_xs, roomy_ys, teams)
+  tight_ys = tightened(ys_of(square.spots), roomy_ys, roomy_xs, teams)
+  can_tighten = have_room(tight_xs, tight_ys)
+  xs = closed(if can_tighten { tight_xs } else { roomy_xs })
+  ys = closed(if can_tighten { tight_ys } else { roomy_ys })
   for index in 0..8 { spots[index].at = Point { x: xs[index], y: ys[index] } }
   (spots, hands)
 }

@@ -127,15 +127,76 @@ proof fn closing_keeps_every_shape(
   }
 }
 
-proof fn both_axes_keep_the_shape(
-  group: Group,
-  team: [Dancer],
+spec fn is_closed_up(from: Spots, to: Spots) -> Bool {
+  face_alike(from, to) and every axis in Axis.all { keep_their_shape(Dancer.all, from, to, axis) }
+}
+
+proof fn two_keep_their_shape(
+  one: Dancer,
+  other: Dancer,
+  teams: [List<Dancer>],
+  index: Int,
   pictured: Spots,
-  halfway: Spots,
+  roomy: Spots,
+  tight: Spots,
+  ended: Spots,
+  axis: Axis,
+) {
+  require 0 <= index < teams.size, teams[index].has(one), teams[index].has(other)
+  require stay_whole(teams, pictured, roomy, axis), stay_whole(teams, roomy, tight, axis)
+  require keep_their_shape(Dancer.all, tight, ended, axis)
+  claim keeps_shape(
+    distance(pictured, axis, Int(one), Int(other)),
+    distance(ended, axis, Int(one), Int(other)),
+  )
+}
+
+proof fn breathing_keeps_the_shape(
+  group: Group,
+  teams: [List<Dancer>],
+  index: Int,
+  before: Spots,
+  pictured: Spots,
+  roomy: Spots,
+  tight: Spots,
   ended: Spots,
 ) {
-  require is_placed(pictured, group.moves), every one in group.moves { team.has(one.dancer) }
-  require slide_along(:x, pictured, halfway), keep_their_shape(team, pictured, halfway, :x)
-  require slide_along(:y, halfway, ended), keep_their_shape(team, halfway, ended, :y)
+  require 0 <= index < teams.size, every one in group.moves { teams[index].has(one.dancer) }
+  require is_placed(pictured, group.moves), face_alike(pictured, roomy)
+  require is_spread_out(teams, before, pictured, roomy)
+  require is_squeezed(teams, roomy, tight), is_closed_up(tight, ended)
   claim has_shape(ended, group)
+
+  prove every one in group.moves {
+    every other in group.moves {
+      keeps_shape(
+        distance(pictured, :x, Int(one.dancer), Int(other.dancer)),
+        distance(ended, :x, Int(one.dancer), Int(other.dancer)),
+      )
+        and keeps_shape(
+          distance(pictured, :y, Int(one.dancer), Int(other.dancer)),
+          distance(ended, :y, Int(one.dancer), Int(other.dancer)),
+        )
+    }
+  } by {
+    two_keep_their_shape(one.dancer, other.dancer, teams, index, pictured, roomy, tight, ended, :x)
+    two_keep_their_shape(one.dancer, other.dancer, teams, index, pictured, roomy, tight, ended, :y)
+  }
+}
+
+proof fn breathing_keeps_the_order(
+  one: Dancer,
+  other: Dancer,
+  teams: [List<Dancer>],
+  before: Spots,
+  pictured: Spots,
+  roomy: Spots,
+  tight: Spots,
+  ended: Spots,
+) {
+  require is_loner(teams, one), pictured[Int(one)] == before[Int(one)]
+  require is_loner(teams, other), pictured[Int(other)] == before[Int(other)]
+  require face_alike(pictured, roomy), is_spread_out(teams, before, pictured, roomy)
+  require is_squeezed(teams, roomy, tight), is_closed_up(tight, ended)
+  claim keep_order(before, ended, one, other) and stay_side_by_side(before, ended, one, other)
 }

@@ -251,22 +251,14 @@ spec fn are_teams_of(teams: [List<Dancer>], moving: [Group], count: Int) -> Bool
     }
 }
 
-spec fn loners_keep_order(
-  teams: [List<Dancer>],
-  before: Spots,
-  from: Spots,
-  to: Spots,
-  axis: Axis,
-) -> Bool {
-  every one in Dancer.all {
-    every other in Dancer.all {
-      was = distance(before, axis, Int(one), Int(other))
-      if is_loner(teams, one)
-          and is_loner(teams, other)
-          and was == distance(from, axis, Int(one), Int(other)) {
-        now = distance(to, axis, Int(one), Int(other))
-        keeps_order(was, now) and if are_neighbors(before, axis, one, other) { now == was }
-      }
-    }
+spec fn face_alike(from: Spots, to: Spots) -> Bool {
+  every i in 0..8 { to[i].facing == from[i].facing }
+}
+
+spec fn is_spread_out(teams: [List<Dancer>], before: Spots, from: Spots, to: Spots) -> Bool {
+  every axis in Axis.all {
+    stay_whole(teams, from, to, axis)
+      and loners_spread_out(teams, before, from, to, axis)
+      and neighbors_stay_together(teams, before, from, to, axis)
   }
 }

@@ -1,15 +1,15 @@
 // What breathing may do to the dancers, in the terms that the claims use.
 part of breathing
 
-// Tells whether a distance between two dancers is still the same way round, and still has room for
-// them to pass. Dancers who were level stay level.
+// Tells whether a distance between two dancers is still the same way round. Dancers who were level
+// stay level.
 spec fn keeps_order(was: Int, now: Int) -> Bool {
-  if was > 0 { now >= min(was, 2) } else if was < 0 { now <= max(was, -2) } else { now == 0 }
+  (now > 0) == (was > 0) and (now < 0) == (was < 0)
 }
 
-// It hasn't grown either, so it's unchanged unless there was more than a step to close up.
+// Tells whether it's unchanged, unless there was more than a step to close up.
 spec fn keeps_shape(was: Int, now: Int) -> Bool {
-  keeps_order(was, now) and if was > 0 { now <= was } else { now >= was }
+  if was >= 0 { min(was, 2) <= now <= was } else { was <= now <= max(was, -2) }
 }
 
 // Tells whether the dancers face as their picture says, and stand as it does relative to each
