@@ -63,3 +63,10 @@ test "a dancer who stands still isn't overtaken by one who's half a step nearer 
   boys: [Dancer; 4] = [:boy_3, :boy_4, :boy_2, :boy_1]
   expect boys.map(boy => spots[Int(boy)].at.turned((4 - turns) % 4).x) == [-3, -2, 2, 3]
 }
+
+test "a dancer who's in the way makes room, even if level with two who are side by side" {
+  turns = each(0..4)
+  before = drawn(". . G1> G4< / B4> B3v B1^ B2< / G2> G3< . .").turned(turns)
+  spots = move(before, groups.find(before, Dancer.all, defined("from av b^;to b< / a>;boys a b")))
+  expect square.colliding(spots) == []
+}
