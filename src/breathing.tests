@@ -1,3 +1,4 @@
+import random
 import ./drawn { defined, drawn }
 
 // Moves every group that fits, in each rotation of the square.
@@ -69,4 +70,34 @@ test "a dancer who's in the way makes room, even if level with two who are side 
   before = drawn(". . G1> G4< / B4> B3v B1^ B2< / G2> G3< . .").turned(turns)
   spots = move(before, groups.find(before, Dancer.all, defined("from av b^;to b< / a>;boys a b")))
   expect square.colliding(spots) == []
+}
+
+test "a group in the middle always gets its room, however the others stand around it" {
+  changes = [
+    ("av b^", "b< / a>"),
+    ("a^ bv c^ dv", "b> / a< / d> / c<"),
+    ("a^ bv c^ dv", "bv av / d^ c^"),
+    ("cv dv / a^ b^", "a^ cv b^ dv"),
+  ]
+  var rng = random.new(1), tried = 0
+  for _ in 0..20_000 {
+    (from, to) = changes[rng.below(changes.size)]
+    roles = defined("from {from};to {to}").arrangements[0].roles
+    var spots = [Spot(0, 0, :north); 8], moves = List<Move>()
+    for edit spot in spots {
+      spot = Spot(rng.below(11) - 5, 2 * rng.below(5) - 4, floor.Facing.all[rng.below(4)])
+    }
+
+    turns = rng.below(4)
+    for index, role in roles {
+      spots[index] = role.start.turned(turns)
+      moves.push(Move { dancer: Dancer.all[index], to: role.end.turned(turns), hands: role.hands })
+    }
+
+    before = Square.of(spots) else continue
+    expect square.colliding(move(before, [Group { line: 1, moves }])) == []
+    tried += 1
+  }
+
+  expect tried > 1000
 }
