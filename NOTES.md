@@ -18,7 +18,7 @@
 - The square always closes up, so a `from` picture that needs a wholly empty row or column between dancers never fits.
 - A group that gets narrower gives back the floor that it left, even if others stand in the same rows or files. Dancers come in by half steps, as long as nobody collides, no group is bent, and no two who stand out draw level.
 - Room is made only for a group that changes shape. Dancers who walk onto each other, even by half a step, collide, and the call is impossible. Only where dancers end is checked, and not their paths.
-- A group ends in the shape of its `to` picture, less any empty floor that closes up. Dancers who stand out may be moved by the making of room, but never turn or pass each other, and two who are shoulder to shoulder stay so.
+- A group ends in the shape of its `to` picture, less any empty floor that closes up. Dancers who stand out may be moved by the making of room, but never turn or pass each other, and two who are shoulder to shoulder stay so unless that would make somebody collide.
 - Two ways conflict if they end with any dancer on another spot, facing another way, or having started or ended with another hand. A way that collides still counts as a way. A group that would leave other dancers stranded doesn't.
 - With "those who can", everyone who is in a group that fits has to dance. If they can't all do so at once, the call is ambiguous, and if nobody can, it's impossible.
 - The centers are the box or the line of four in the middle, or in a line of eight, the middle two of each half. The ends are the other four. Where there's no such shape, as in a squared set, a call for either is impossible.

@@ -147,17 +147,26 @@ fn lane_of(team: [Dancer], joints: [Int], before: Spots, after: Spots, axis: Axi
   Lane { span, growth: extra_width.ceil_div(2), has_one_dancer: false }
 }
 
+// What becomes of lone dancers who stand side by side.
+type Neighbors = kept_together | free_to_part
+
 // Each team is pushed as a whole, so it keeps the shape that its picture gave it.
-fn make_room(edit spots: Spots, before: Spots, teams: [List<Dancer>], axis: Axis) {
+fn make_room(
+  edit spots: Spots,
+  before: Spots,
+  teams: [List<Dancer>],
+  axis: Axis,
+  neighbors: Neighbors,
+) {
   claim slide_along(axis, old spots, spots)
   claim if are_teams(teams) { stay_whole(teams, old spots, spots, axis) }
   claim if are_teams(teams) { loners_spread_out(teams, before, old spots, spots, axis) }
-  claim if are_teams(teams) {
+  claim if are_teams(teams) and neighbors is :kept_together {
     neighbors_stay_together(teams, before, old spots, spots, axis)
   }
 
   moved = spots
-  joints = joints_of(teams, before, axis)
+  joints: List<Int> = if neighbors is :kept_together { joints_of(teams, before, axis) } else { [] }
   lanes = teams.map(team => lane_of(team, joints, before, moved, axis))
   flipped = lanes.map(lane => lane.flipped())
   for index, team in teams {
@@ -180,12 +189,24 @@ fn make_room(edit spots: Spots, before: Spots, teams: [List<Dancer>], axis: Axis
   proof anchors_stay_in_order(joints, before, axis)
 }
 
-fn spread_out(edit spots: Spots, before: Spots, teams: [List<Dancer>]) {
-  claim face_alike(old spots, spots)
-  claim if are_teams(teams) { is_spread_out(teams, before, old spots, spots) }
+fn spread_out(
+  pictured: Spots,
+  before: Spots,
+  teams: [List<Dancer>],
+  neighbors: Neighbors,
+) -> Spots {
+  claim face_alike(pictured, result)
+  claim if are_teams(teams) { is_spread_out(teams, before, pictured, result) }
+  claim if are_teams(teams) and neighbors is :kept_together {
+    every axis in Axis.all {
+      neighbors_stay_together(teams, before, pictured, result, axis)
+    }
+  }
 
-  make_room(edit spots, before, teams, :x)
-  make_room(edit spots, before, teams, :y)
+  var spots = pictured
+  make_room(edit spots, before, teams, :x, neighbors)
+  make_room(edit spots, before, teams, :y, neighbors)
+  spots
 }
 
 // Returns how much of the floor between the middle and `place` has nobody on it.
@@ -369,19 +390,26 @@ pub fn move(square: Square, moving: [Group]) -> Spots {
     }
   }
 
-  // Nor are two of them parted, if they stand shoulder to shoulder.
+  // Two of them who are shoulder to shoulder stay so, unless that would make somebody collide.
+  spec unparted = spread_out(placed(square, moving), square.spots, teams_of(moving), :kept_together)
   claim every one: Dancer {
     every other: Dancer {
-      if are_separate(moving) and not is_in(one, moving) and not is_in(other, moving) {
+      if are_separate(moving)
+          and not is_in(one, moving)
+          and not is_in(other, moving)
+          and are_all_clear(unparted) {
         stay_side_by_side(square.spots, result, one, other)
       }
     }
   }
 
-  var spots = placed(square, moving)
-  spec pictured = spots
+  pictured = placed(square, moving)
   teams = teams_of(moving)
-  spread_out(edit spots, square.spots, teams)
+  var spots = spread_out(pictured, square.spots, teams, :kept_together)
+  if Square.of(spots) is none {
+    spots = spread_out(pictured, square.spots, teams, :free_to_part)
+  }
+
   spec roomy = spots
   squeeze(edit spots, square.spots, teams)
   spec tight = spots
@@ -398,7 +426,7 @@ pub fn move(square: Square, moving: [Group]) -> Spots {
     every other in Dancer.all {
       if are_separate(moving) and not is_in(one, moving) and not is_in(other, moving) {
         keep_order(square.spots, spots, one, other)
-          and stay_side_by_side(square.spots, spots, one, other)
+          and if are_all_clear(unparted) { stay_side_by_side(square.spots, spots, one, other) }
       }
     }
   } by {

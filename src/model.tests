@@ -211,8 +211,13 @@ fn ending_of(square: Square, way: [Group]) -> (Spots, [Hands; 8]) {
 
   var teams = way.map(group => members([group]))
   for dancer in Dancer.all.filter(dancer => not members(way).has(dancer)) { teams.push([dancer]) }
-  roomy_xs = spread(counted_places(square, teams), xs_of(spots), teams)
-  roomy_ys = spread(counted_places(turned(square, 1), teams), ys_of(spots), teams)
+  var roomy_xs = spread(counted_places(square, teams), xs_of(spots), teams)
+  var roomy_ys = spread(counted_places(turned(square, 1), teams), ys_of(spots), teams)
+  if not have_room(roomy_xs, roomy_ys) {
+    roomy_xs = spread(xs_of(square.spots), xs_of(spots), teams)
+    roomy_ys = spread(ys_of(square.spots), ys_of(spots), teams)
+  }
+
   tight_xs = tightened(xs_of(square.spots), roomy_xs, roomy_ys, teams)
   tight_ys = tightened(ys_of(square.spots), roomy_ys, roomy_xs, teams)
   can_tighten = have_room(tight_xs, tight_ys)

@@ -184,6 +184,28 @@ proof fn breathing_keeps_the_shape(
   }
 }
 
+proof fn two_keep_their_order(
+  one: Dancer,
+  other: Dancer,
+  teams: [List<Dancer>],
+  pictured: Spots,
+  roomy: Spots,
+  tight: Spots,
+  ended: Spots,
+  before: Spots,
+  axis: Axis,
+) {
+  require is_loner(teams, one), pictured[Int(one)] == before[Int(one)]
+  require is_loner(teams, other), pictured[Int(other)] == before[Int(other)]
+  require loners_spread_out(teams, before, pictured, roomy, axis)
+  require loners_stay_in_order(teams, roomy, tight, axis),
+    keep_their_shape(Dancer.all, tight, ended, axis)
+  claim keeps_order(
+    distance(before, axis, Int(one), Int(other)),
+    distance(ended, axis, Int(one), Int(other)),
+  )
+}
+
 proof fn breathing_keeps_the_order(
   one: Dancer,
   other: Dancer,
@@ -198,5 +220,13 @@ proof fn breathing_keeps_the_order(
   require is_loner(teams, other), pictured[Int(other)] == before[Int(other)]
   require face_alike(pictured, roomy), is_spread_out(teams, before, pictured, roomy)
   require is_squeezed(teams, roomy, tight), is_closed_up(tight, ended)
-  claim keep_order(before, ended, one, other) and stay_side_by_side(before, ended, one, other)
+  claim keep_order(before, ended, one, other)
+  claim if every axis in Axis.all {
+    neighbors_stay_together(teams, before, pictured, roomy, axis)
+  } {
+    stay_side_by_side(before, ended, one, other)
+  }
+
+  two_keep_their_order(one, other, teams, pictured, roomy, tight, ended, before, :x)
+  two_keep_their_order(one, other, teams, pictured, roomy, tight, ended, before, :y)
 }

@@ -257,8 +257,6 @@ spec fn face_alike(from: Spots, to: Spots) -> Bool {
 
 spec fn is_spread_out(teams: [List<Dancer>], before: Spots, from: Spots, to: Spots) -> Bool {
   every axis in Axis.all {
-    stay_whole(teams, from, to, axis)
-      and loners_spread_out(teams, before, from, to, axis)
-      and neighbors_stay_together(teams, before, from, to, axis)
+    stay_whole(teams, from, to, axis) and loners_spread_out(teams, before, from, to, axis)
   }
 }

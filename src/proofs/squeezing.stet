@@ -43,7 +43,5 @@ spec fn only_tighten(teams: [List<Dancer>], from: Spots, to: Spots, axis: Axis) 
 spec fn is_squeezed(teams: [List<Dancer>], from: Spots, to: Spots) -> Bool {
   face_alike(from, to)
     and (every axis in Axis.all { only_tighten(teams, from, to, axis) })
-    and (to == from or every i in 0..8 {
-      every j in 0..8 { i == j or floor.are_clear(to[i].at, to[j].at) }
-    })
+    and (to == from or are_all_clear(to))
 }

@@ -52,3 +52,9 @@ spec fn stay_side_by_side(before: Spots, after: Spots, one: Dancer, other: Dance
     is_beside(after[Int(one)], after[Int(other)])
   }
 }
+
+spec fn are_all_clear(spots: Spots) -> Bool {
+  every i in 0..8 {
+    every j in 0..8 { i == j or floor.are_clear(spots[i].at, spots[j].at) }
+  }
+}
