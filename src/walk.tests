@@ -142,3 +142,8 @@ test "a diamond that's made between the sides can be danced" {
     "Heads Pass the Ocean,Head Girls Hinge,Head Girls U-Turn Back,Heads Diamond Circulate"
   ).verdict is :finished(_)
 }
+
+test "a Turn Thru ends with the right hand, even from a wave" {
+  result = called("{to_a_zero_box},Step to a Wave,Turn Thru,Centers Right and Left Thru")
+  expect result.reusing(3, :right) == [:boy_1, :girl_1, :boy_3, :girl_3]
+}
