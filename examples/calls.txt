@@ -56,6 +56,7 @@ call Turn Thru
 
   from  a^ bv
   to    b^ / av
+  hands none then right
 
 call Touch 1/4, Touch a Quarter
   from  bv / a^
