@@ -89,3 +89,8 @@ test "if an example call ends with a hand from one formation, it does from all o
     expect without.size == 0 or without.size == call.arrangements.size
   }
 }
+
+test "a second \"named\" line is a mistake, even if the first names everyone" {
+  expect complaint("call X;from a^ b^;to av bv;named a b;named a")
+    == "5: the named dancers have already been given"
+}
