@@ -94,3 +94,13 @@ test "a second \"named\" line is a mistake, even if the first names everyone" {
   expect complaint("call X;from a^ b^;to av bv;named a b;named a")
     == "5: the named dancers have already been given"
 }
+
+test "of any two lines about the dancers, neither undoes the other in silence" {
+  kinds = ["named", "boys", "girls", "hand left for", "hand right for", "hand none for"]
+  one = "{each(kinds)} {each("a", "b", "a b")}"
+  other = "{each(kinds)} {each("a", "b", "a b")}"
+  start = "call X\nfrom a^ b^\nto av bv"
+  forward = read("{start}\n{one}\n{other}").find("X") catch _ { none }
+  backward = read("{start}\n{other}\n{one}").find("X") catch _ { none }
+  expect forward == backward
+}
