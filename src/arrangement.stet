@@ -93,9 +93,9 @@ fn set_part(edit roles: Map<Text, Role>, part: Part, line: Line) {
   }
 }
 
-fn set_named(edit roles: Map<Text, Role>, line: Line) {
+fn set_named(edit roles: Map<Text, Role>, edit is_given: Bool, line: Line) {
   check_letters(line.rest(), roles, line.number)
-  if roles.any((_, role) => not role.is_named) {
+  if replace(edit is_given, true) {
     fail Mistake { line: line.number, message: "the named dancers have already been given" }
   }
 
@@ -134,13 +134,14 @@ pub fn read(section: Section) -> List<Arrangement> {
     fail Mistake { line, message: "expected \"to\" and a picture after the \"from\" picture" }
   }
 
-  var roles = roles_of(start, lines[1]), with_hands = Set<Text>(), is_mirrored = false
+  var roles = roles_of(start, lines[1]), with_hands = Set<Text>()
+  var has_named = false, is_mirrored = false
   for line in lines[2..] {
     match line.words {
       ["boys", ..] => set_part(edit roles, :boy, line)
       ["girls", ..] => set_part(edit roles, :girl, line)
       ["hand" | "hands", ..] => set_hands(edit roles, edit with_hands, line)
-      ["named", ..] => set_named(edit roles, line)
+      ["named", ..] => set_named(edit roles, edit has_named, line)
       ["mirror"] => is_mirrored = true
       else => fail Mistake {
         line: line.number,
