@@ -72,9 +72,9 @@ fn main() -> u8 {
 
   claim if check_all failed _ { result == 3 }
   claim if load failed _ { result == 2 and check_all never called }
-  claim if result <= 1 {
-    after load(_, _) returned _ { check_all returned _ }
-  }
+
+  // Only --help gives 0 or 1 with nothing checked.
+  claim if result <= 1 { check_all returned _ or cli.read failed _ }
 
   options = cli.read<Options>("squarecheck") catch e { return cli.report(e) }
   calls = load(options.library.path(), library.read) catch e { return complain(2, e.message) }
