@@ -147,3 +147,9 @@ test "a Turn Thru ends with the right hand, even from a wave" {
   result = called("{to_a_zero_box},Step to a Wave,Turn Thru,Centers Right and Left Thru")
   expect result.reusing(3, :right) == [:boy_1, :girl_1, :boy_3, :girl_3]
 }
+
+test "the heads can hinge twice at one end of each wave, and end in waves" {
+  waves = "Sides Square Thru 2,Swing Thru"
+  expect square_after_calls("{waves},Heads Hinge,Heads Hinge")
+    == square_after_calls("{waves},Heads Trade")
+}
