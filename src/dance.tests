@@ -1,6 +1,7 @@
 import random { Rng }
 import ./designator { Designator }
 import ./drawn { defined, drawn }
+import ./floor { Spot }
 import ./made_up
 import ./mainstream { mainstream }
 import ./model
@@ -285,4 +286,33 @@ test "real calls keep the square symmetric and compact, and work alike in every 
   }
 
   expect danced > 1000
+}
+
+test "from any two rows of four, two hinges come to a trade, wherever the heads stand" {
+  hinge = Cue { designators: [:heads], call: defined("from a^ bv;to a> / b<;mirror") }
+  swap_places = Cue { designators: [:heads], call: defined("from a^ bv;to b^ av;mirror") }
+  places = each(
+    [-3, -1, 1, 3],
+    [-3, 1, -1, 3],
+    [-3, 3, -1, 1],
+    [-1, 1, -3, 3],
+    [-1, 3, -3, 1],
+    [1, 3, -3, -1],
+  )
+  var hinged = 0
+  for facings in 0..256 {
+    var spots = [Spot(0, 0, :north); 8]
+    for index, x in places {
+      spots[index] = Spot(x, 1, Facing.all[(facings >> (2 * index)) % 4])
+      spots[index + 4] = spots[index].turned(2)
+    }
+
+    before = Square.of(spots) else panic("each has a place")
+    :danced(halfway) = perform(before, hinge) else continue
+    expect perform(halfway.after, hinge) == perform(before, swap_places)
+    hinged += 1
+  }
+
+  // Heads who have one of the sides between them have nobody to hinge with.
+  expect (hinged == 0) == (places[1] - places[0] == 4)
 }
