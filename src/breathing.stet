@@ -68,14 +68,14 @@ fn shared_growth(lanes: [Lane], span: Span) -> Int {
   growth
 }
 
-// Returns how far a span that's wholly above the middle has to go, to leave room for itself and for
-// each lane that's nearer the middle. It also keeps ahead of a lone dancer who's only half a step
-// nearer, so that dancers who stand still never pass each other.
+// Returns how far a span that's wholly above the middle has to go, to grow without crossing the
+// middle and to leave room for each lane that's nearer it. It also keeps ahead of a lone dancer
+// who's only half a step nearer, so that dancers who stand still never pass each other.
 fn push_up(lanes: [Lane], span: Span) -> Int {
   claim result == pushed(lanes, span, lanes.size)
 
   growth = shared_growth(lanes, span)
-  var farthest: Int = growth
+  var farthest = max(growth - span.low, 0)
   for at, inner in lanes {
     invariant farthest == pushed(lanes, span, at)
 

@@ -99,7 +99,7 @@ fn is_cramped(teams: [Claimed], pushed: [Int], index: Int) -> Bool {
     if is_just_behind and pushed[index] < pushed[at] { return true }
   }
 
-  spare < 0
+  team.near + spare < 0
 }
 
 fn extent(places: [Int], team: [Dancer]) -> (Int, Int) {

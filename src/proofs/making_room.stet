@@ -17,7 +17,7 @@ spec fn pushed(lanes: [Lane], span: Span, count: Int) -> Int {
   claim result >= 0
   decreases (max(span.low, 0), count)
 
-  if not (0 < count <= lanes.size) { return most_growth(lanes, span) }
+  if not (0 < count <= lanes.size) { return max(most_growth(lanes, span) - span.low, 0) }
   inner = lanes[count - 1]
   so_far = pushed(lanes, span, count - 1)
   if 0 < inner.span.high <= span.low {
