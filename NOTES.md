@@ -4,6 +4,9 @@
 - **Who has to dance a call?** The spec says that the checker "finds the groups that can perform each call". A call that leaves some of its dancers with nothing to do is a common slip, so here it's impossible. A caller who means it writes "those who can".
 - **Must a sequence end at home?** The spec asks only for partners in order, so any formation will do, in any rotation.
 - **Does standing out a call free a hand?** Here it does: "twice running" means in two calls in a row.
+- **Can couples on one line through the middle be in order?** Here they can't, whether they stand one behind another or side by side, so a sequence that ends with partners in a double pass thru formation or one long line never resolves. The alternative is a rule for which way such a line unfolds.
+- **Does a hand that's still held count as used again?** The example library isn't of one mind. Touch 1/4 and then Swing Thru is reported as the right hand twice, while Trade, Hinge and Scoot Back list no hand, so nothing after them is. A caller should settle this, and it takes only `hands` lines.
+- **Should the outsides adjust when they turn?** Here only a group that changes shape makes the square breathe. So the outsides of a quarter tag who turn to face along the wave aren't the points of diamonds, which stand a step apart. The alternative is to snap to a list of named formations.
 
 ## Rules that must always hold
 1. After every call, all eight dancers stand on different spots.
@@ -17,13 +20,13 @@
 - From a squared set, if a call is for four dancers who face each other across it, usually the heads or the sides, and its pictures give them no way to dance where they stand, they step into the middle for it. They step back out if they end in the middle box, facing toward or away from where they came from, with the other four still at the sides.
 - The square always closes up, so a `from` picture that needs a wholly empty row or column between dancers never fits.
 - A group that gets narrower gives back the floor that it left, even if others stand in the same rows or files. Dancers come in by half steps, as long as nobody collides, no group is bent, and no two who stand out draw level.
-- Room is made only for a group that changes shape. Dancers who walk onto each other, even by half a step, collide, and the call is impossible. Only where dancers end is checked, and not their paths.
+- Room is made only for a group that changes shape, and it uses any free floor between it and the middle first. Dancers who walk onto each other, even by half a step, collide, and the call is impossible. Only where dancers end is checked, and not their paths.
 - A group ends in the shape of its `to` picture, less any empty floor that closes up. Dancers who stand out may be moved by the making of room, but never turn or pass each other, and two who are shoulder to shoulder stay so unless that would make somebody collide.
-- Two ways conflict if they end with any dancer on another spot, facing another way, or having started or ended with another hand. A way that collides still counts as a way. A group that would leave other dancers stranded doesn't.
+- Two ways conflict if they end with any dancer on another spot, facing another way, or having started or ended with another hand. That's judged before anyone steps back out of the middle. A way that collides still counts as a way. A group that would leave other dancers stranded doesn't.
 - With "those who can", everyone who is in a group that fits has to dance. If they can't all do so at once, the call is ambiguous, and if nobody can, it's impossible.
 - The centers are the box or the line of four in the middle, or in a line of eight, the middle two of each half. The ends are the other four. Where there's no such shape, as in a squared set, a call for either is impossible.
 - Heads and sides are always the original ones, couples 1 and 3 and couples 2 and 4.
 - These are understood too: head, side, men, gents, ladies, women, center, centre, centres, end, outsides, all, everyone and everybody. A name in the library wins over such a word, so "Head Ladies Chain" is "Ladies Chain" for the heads.
 - A hand used twice running doesn't stop the checking. It's only looked for between calls, and not within one.
-- Couples who stand one behind another on a line through the middle are out of order.
+- A line that starts with the word "sequence" always starts a new sequence, even if the library has a call of that name.
 - A mistake in either file, including a sequence with no calls or a file with no sequences, is reported with its line, and then nothing is checked. Files have to be UTF-8.

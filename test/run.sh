@@ -35,6 +35,10 @@ awk 'BEGIN { for (i = 0; i < 10000; i++)
 expect_exit 0 "$examples/calls.txt" < many
 expect_line '10,000 sequences checked, 0 with problems'
 
+# A report whose reader stops early gives no verdict.
+{ code=0; "$PROGRAM" --steps "$examples/calls.txt" many || code=$?; echo "$code" > piped; } | head -1 > out
+[ "$(cat piped)" = 141 ] || { echo "expected 141 for a closed pipe, but got $(cat piped)"; exit 1; }
+
 # One long sequence.
 awk 'BEGIN { print "sequence Long"; for (i = 0; i < 100000; i++) print "Heads Right and Left Thru" }' > long
 expect_exit 0 "$examples/calls.txt" long
