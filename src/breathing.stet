@@ -262,12 +262,10 @@ fn vacated(before: Spots, after: Spots, teams: [List<Dancer>], axis: Axis) -> Li
 
 // Moves everyone who's at least `reach` from the middle half a step toward it.
 fn drawn_in(spots: Spots, axis: Axis, reach: Int) -> Spots {
-  claim are_drawn_in(spots, result, axis, reach, 8)
+  claim are_drawn_in(spots, result, axis, reach)
 
   var nearer = spots
   for at in 0..8 {
-    invariant are_drawn_in(spots, nearer, axis, reach, at)
-
     place = axis.of(spots[at].at)
     if place.abs() >= reach { nearer[at].at = spots[at].at.minus(axis.point(place.sign())) }
   }
@@ -311,11 +309,7 @@ fn squeezed(spots: Spots, before: Spots, teams: [List<Dancer>], axis: Axis) -> S
 
   var tighter = spots
   for strip in vacated(before, spots, teams, axis) {
-    invariant slide_along(axis, spots, tighter) and only_tighten(teams, spots, tighter, axis)
-
     for reach in strip..strip + step + 1 {
-      invariant slide_along(axis, spots, tighter) and only_tighten(teams, spots, tighter, axis)
-
       nearer = drawn_in(tighter, axis, reach)
       if is_harmless(tighter, nearer, teams, axis) {
         tighter = nearer

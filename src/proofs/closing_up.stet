@@ -229,4 +229,14 @@ proof fn breathing_keeps_the_order(
 
   two_keep_their_order(one, other, teams, pictured, roomy, tight, ended, before, :x)
   two_keep_their_order(one, other, teams, pictured, roomy, tight, ended, before, :y)
+
+  prove if every axis in Axis.all {
+    neighbors_stay_together(teams, before, pictured, roomy, axis)
+  } {
+    stay_side_by_side(before, roomy, one, other)
+  }
+
+  // Squeezing can't bring neighbors any nearer, since they'd collide.
+  prove stay_side_by_side(roomy, tight, one, other)
+  prove stay_side_by_side(tight, ended, one, other)
 }

@@ -150,11 +150,6 @@ proof fn two_anchors_stay_in_order(joints: [Int], low: Int, high: Int) {
   if low < high { two_anchors_stay_in_order(joints, low, high - 1) }
 }
 
-proof fn a_joint_has_one_anchor(joints: [Int], low: Int) {
-  claim if joints.has(low + 1) { anchored(joints, low) == anchored(joints, low + 2) }
-  prove if joints.has(low + 1) { anchored(joints, low) == anchored(joints, low + 1) }
-}
-
 proof fn anchors_stay_in_order(joints: [Int], spots: Spots, axis: Axis) {
   claim every i in 0..8 {
     every j in 0..8 {
@@ -166,7 +161,6 @@ proof fn anchors_stay_in_order(joints: [Int], spots: Spots, axis: Axis) {
         }
     }
   } by {
-    a_joint_has_one_anchor(joints, axis.of(spots[i].at))
     if axis.of(spots[i].at) <= axis.of(spots[j].at) {
       two_anchors_stay_in_order(joints, axis.of(spots[i].at), axis.of(spots[j].at))
     }

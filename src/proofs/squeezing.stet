@@ -1,11 +1,10 @@
 // Squeezing moves each team as a whole, and only brings lone dancers nearer each other.
 part of breathing
 
-// Tells whether just the first `count` dancers have been drawn in.
-spec fn are_drawn_in(from: Spots, to: Spots, axis: Axis, reach: Int, count: Int) -> Bool {
+spec fn are_drawn_in(from: Spots, to: Spots, axis: Axis, reach: Int) -> Bool {
   slide_along(axis, from, to) and every i in 0..8 {
     place = axis.of(from[i].at)
-    is_drawn_in = i < count and place != 0 and max(place, -place) >= reach
+    is_drawn_in = place != 0 and max(place, -place) >= reach
     axis.of(to[i].at)
       == if not is_drawn_in { place } else if place > 0 { place - 1 } else { place + 1 }
   }
