@@ -1,12 +1,7 @@
 # Notes
 
 ## Open questions
-- **Who has to dance a call?** The spec says that the checker "finds the groups that can perform each call". A call that leaves some of its dancers with nothing to do is a common slip, so here it's impossible. A caller who means it writes "those who can".
-- **Must a sequence end at home?** The spec asks only for partners in order, so any formation will do, in any rotation.
-- **Does standing out a call free a hand?** Here it does: "twice running" means in two calls in a row.
-- **Can couples on one line through the middle be in order?** Here they can't, whether they stand one behind another or side by side, so a sequence that ends with partners in a double pass thru formation or one long line never resolves. The alternative is a rule for which way such a line unfolds.
-- **Does a hand that's still held count as used again?** The example library isn't of one mind. Touch 1/4 and then Swing Thru is reported as the right hand twice, while Trade, Hinge and Scoot Back list no hand, so nothing after them is. A caller should settle this, and it takes only `hands` lines.
-- **Should the outsides adjust when they turn?** Here only a group that changes shape makes the square breathe. So the outsides of a quarter tag who turn to face along the wave aren't the points of diamonds, which stand a step apart. The alternative is to snap to a list of named formations.
+- **May a get-out list have a call whose name starts with "sequence"?** The ticket doesn't list that among the mistakes, but here it's one. Added to a sequence, such a line would start a new one, which breaks rule 7.
 
 ## Rules that must always hold
 1. After every call, all eight dancers stand on different spots.
@@ -15,8 +10,17 @@
 4. Checking stops at a sequence's first impossible call, and not before.
 5. A sequence is said to resolve only if every dancer is beside their partner and the couples are in order.
 6. A dancer who ends one call with a hand and starts the next with the same hand is reported, and nobody else is.
+7. Any get-out that's printed, added to the end of its sequence, makes it resolve with no new problem.
+8. The list allows no shorter get-out than those printed, and "no get-out" is said only when there's none within the limit.
+9. Asking for get-outs changes nothing else in the report, nor the exit code.
 
 ## Other rules that a caller would notice
+- A call that leaves any of its dancers with nothing to do is impossible, unless it says "those who can".
+- A sequence needn't end at home. Any formation will do, in any rotation.
+- Couples on one line through the middle aren't in order, whether they stand one behind another or side by side. So a sequence that ends in a double pass thru formation or one long line never resolves.
+- "Twice running" means in two calls in a row, so standing out a call frees a hand.
+- A hand that's still held isn't used again. So in the example library, Swing Thru and Spin the Top from a wave start with no hand, and either may follow Touch 1/4.
+- The outsides don't adjust when they turn, since only a group that changes shape makes the square breathe. So the outsides of a quarter tag who turn to face along the wave aren't the points of diamonds, which stand a step apart.
 - From a squared set, if a call is for four dancers who face each other across it, usually the heads or the sides, and its pictures give them no way to dance where they stand, they step into the middle for it. They step back out if they end in the middle box, facing toward or away from where they came from, with the other four still at the sides.
 - The square always closes up, so a `from` picture that needs a wholly empty row or column between dancers never fits.
 - A group that gets narrower gives back the floor that it left, even if others stand in the same rows or files. Dancers come in by half steps, as long as nobody collides, no group is bent, and no two who stand out draw level.
@@ -29,4 +33,10 @@
 - These are understood too: head, side, men, gents, ladies, women, center, centre, centres, end, outsides, all, everyone and everybody. A name in the library wins over such a word, so "Head Ladies Chain" is "Ladies Chain" for the heads.
 - A hand used twice running doesn't stop the checking. It's only looked for between calls, and not within one.
 - A line that starts with the word "sequence" always starts a new sequence, even if the library has a call of that name.
-- A mistake in either file, including a sequence with no calls or a file with no sequences, is reported with its line, and then nothing is checked. Files have to be UTF-8.
+- A mistake in any file, including a sequence with no calls or a file with no sequences, is reported with its line, and then nothing is checked. Files have to be UTF-8. Only the first mistake is reported, looking at the library, then the sequences, then the get-out list.
+- The mistakes in a get-out list are a call that isn't in the library, `last:` alone, a line that repeats an earlier one apart from case and spacing, a call that starts with "sequence", and having no calls, which is reported at line 1. They count even if no sequence needs a get-out.
+- Two names for one call aren't a repeat, so a list that has both may get the same get-out under each name.
+- `last:` has to be a word by itself, so `last:Promenade` is a call that isn't in the library.
+- Only a sequence whose headline is "doesn't resolve" gets a get-out, even if it used a hand twice earlier.
+- A get-out has no call that's impossible or ambiguous, and no hand used twice running, within it or after the sequence's last call. If the list has `last:` lines, it ends with one, even where the square resolves sooner, and its other calls are plain lines.
+- Of the get-outs with the fewest calls, the first three are printed, ordered by the list's line for their first call, then for their second, and so on.
