@@ -1,7 +1,7 @@
 # A library to start from, with common calls from their usual formations.
 #
 # Only a hand that's newly taken is listed. So Trade and Hinge, which use a hand that's already
-# held, list none.
+# held, list none, and from a wave, Swing Thru and Spin the Top start with none.
 
 # One dancer
 
@@ -188,13 +188,11 @@ call Pass the Ocean
 call Swing Thru
   from  a^ bv c^ dv
   to    b^ dv a^ cv
-  hands right then left for a d
-  hands right then none for b c
+  hands none then left for a d
 
   from  av b^ cv d^
   to    cv a^ dv b^
-  hands none then left for a d
-  hands right then left for b c
+  hands none then left
 
   from  bv dv / a^ c^
   to    b^ dv a^ cv
@@ -204,8 +202,7 @@ call Swing Thru
 call Spin the Top
   from  a^ bv c^ dv
   to    b> / a< / d> / c<
-  hands right then left for a d
-  hands right then none for b c
+  hands none then left for a d
 
 call Recycle
   from  a^ bv c^ dv

@@ -1,5 +1,5 @@
 import ./drawn { drawn }
-import ./mainstream { called }
+import ./mainstream { called, mainstream }
 
 const definitions = """
   call Trade
@@ -146,6 +146,32 @@ test "a diamond that's made between the sides can be danced" {
 test "a Turn Thru ends with the right hand, even from a wave" {
   result = called("{to_a_zero_box},Step to a Wave,Turn Thru,Centers Right and Left Thru")
   expect result.reusing(3, :right) == [:boy_1, :girl_1, :boy_3, :girl_3]
+}
+
+test "a hand that's still held in a wave isn't used again" {
+  result =
+    called(each("{to_a_zero_box},Touch 1/4,Swing Thru", "{to_a_zero_box},Touch 1/4,Spin the Top"))
+  expect result.verdict is :finished(_) and not result.reuses_a_hand()
+}
+
+test "from any wave, Swing Thru and Spin the Top start with no hand, and may end with the left" {
+  right_waves = "B1^ G4v G1^ B4v / B2^ G3v G2^ B3v"
+  left_waves = "G4v B1^ B4v G1^ / G3v B2^ B3v G2^"
+  (from, call, ending_left) = each(
+    (right_waves, "Swing Thru", "B1 B2 B3 B4"),
+    (right_waves, "Spin the Top", "B1 B2 B3 B4"),
+    (left_waves, "Swing Thru", "B1 G1 B2 G2 B3 G3 B4 G4"),
+  )
+  hands = walk(drawn(from), mainstream(), [call]).steps[0].hands
+  for dancer in Dancer.all {
+    expect hands[Int(dancer)].first is none
+    expect (hands[Int(dancer)].last == :left) == ending_left.contains(dancer.label)
+  }
+}
+
+test "Swing Thru from facing couples still starts with the right hand" {
+  result = called("{to_a_zero_box},Turn Thru,Centers Swing Thru")
+  expect result.reusing(2, :right) == [:boy_1, :girl_1, :boy_3, :girl_3]
 }
 
 test "the heads can hinge twice at one end of each wave, and end in waves" {
