@@ -1,0 +1,109 @@
+// Finds the shortest ways to bring everyone home from where a sequence ended.
+//
+// It tries get-outs of one call, then of two, and so on, each time in the list's order. There are
+// far fewer squares than ways to reach them, so it remembers what it learns about each square.
+import arrays
+import ./dance
+import ./ending
+import ./hands { Hand, Hands }
+import ./repertoire { Choice, Repertoire }
+import ./square { Square }
+import ./walk { Walk }
+
+const most_offered = 3
+
+// The most calls that a get-out may have.
+pub type Limit = Int where 1 <= it <= 12
+
+pub type GetOut = List<Choice>
+
+// A hand or none for each dancer, in the order of `Dancer.all`.
+type HandEach = [Hand?; 8]
+
+// All that matters to the calls that come next.
+data Position { square: Square, last_hands: HandEach }
+
+// The square is turned so that boy 1 faces north, since how it lies makes no difference.
+fn position_of(square: Square, used: [Hands; 8]) -> Position {
+  Position {
+    square: square.turned(square.spot(:boy_1).facing.turns_to(:north)),
+    last_hands: arrays.map(used, hands => hands.last),
+  }
+}
+
+// A call that can be danced from some square. `choice` is its index in `Repertoire.choices`.
+data Lead { choice: Int, first_hands: HandEach, to: Position }
+
+fn reuses_a_hand(from: Position, lead: Lead) -> Bool {
+  any at in 0..8 {
+    from.last_hands[at] is not none and from.last_hands[at] == lead.first_hands[at]
+  }
+}
+
+// Returns the calls that can be danced from the square. A last call has to resolve it, too.
+fn leads_from(square: Square, known: Repertoire, is_last: Bool) -> List<Lead> {
+  var leads = List<Lead>()
+  for index, choice in known.choices(is_last) {
+    :danced(step) = dance.perform(square, choice.cue) else continue
+    if is_last and ending.judge(step.after) is not :resolved { continue }
+    leads.push(Lead {
+      choice: index,
+      first_hands: arrays.map(step.hands, hands => hands.first),
+      to: position_of(step.after, step.hands),
+    })
+  }
+
+  leads
+}
+
+// What a finder learns from one sequence speeds up the next.
+pub type Finder {
+  known: Repertoire,
+  pub readonly limit: Limit,
+  // The answers of `leads_from`.
+  leads: Map<(Square, Bool), Frozen<List<Lead>>> = Map(),
+  // Positions, each with a number of calls that no get-out from there has.
+  dead_ends: Set<(Position, Int)> = Set(),
+}
+
+pub fn Finder.new(known: Repertoire, limit: Limit) -> Finder { Finder { known, limit } }
+
+fn Finder.leads_from(edit self, square: Square, is_last: Bool) -> Frozen<List<Lead>> {
+  if @leads.get((square, is_last)) is some(leads) { return leads }
+  leads = Frozen.of(leads_from(square, @known, is_last))
+  @leads[(square, is_last)] = leads
+  leads
+}
+
+// Returns the first few get-outs that have exactly `length` calls.
+fn Finder.search(edit self, from: Position, length: Int) -> List<GetOut> {
+  require length >= 1
+
+  var found = List<GetOut>()
+  if @dead_ends.has((from, length)) { return found }
+
+  is_last = length == 1
+  for lead in @leads_from(from.square, is_last) {
+    if reuses_a_hand(from, lead) { continue }
+    rests: List<GetOut> = if is_last { [[]] } else { @search(lead.to, length - 1) }
+    for rest in rests {
+      found.push([@known.choices(is_last)[lead.choice]] + rest)
+      if found.size == most_offered { return found }
+    }
+  }
+
+  if found.is_empty() { @dead_ends.add((from, length)) }
+  found
+}
+
+// Returns the first few of the shortest get-outs from where the walk ended, in the list's order.
+pub fn Finder.find(edit self, walked: Walk) -> List<GetOut> {
+  used = walked.steps.last()?.hands else [Hands {}; 8]
+  from = position_of(walked.square_after(walked.steps.size), used)
+  for length in 1..=@limit {
+    found = @search(from, length)
+    if not found.is_empty() { return found }
+  }
+
+  []
+}
