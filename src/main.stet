@@ -1,16 +1,20 @@
-// squarecheck LIBRARY [SEQUENCES]
+// squarecheck LIBRARY [SEQUENCES] [--get-out LIST [--within N]]
 //
 // Exits with 0 if every sequence is faultless, 1 if any isn't, 2 if a file can't be read or
 // understood, and 3 if the report couldn't be written.
 import cli
 import io
 import system
+import ./get_out { Finder, Limit }
 import ./library { Library }
+import ./repertoire
 import ./report
 import ./sequences { Sequence }
 import ./source { Mistake }
 import ./square { Square }
 import ./walk
+
+const default_limit: Limit = 8
 
 // Walks eight dancers through square dance sequences, and reports impossible or ambiguous calls, a
 // hand used twice running, and wrong endings.
@@ -18,10 +22,16 @@ data Options {
   library: cli.File,           // the definitions of the calls
   sequences: cli.FileOrDash?,  // the sequences to check, or else standard input
   steps: Bool,                 // draw the square after every call
-}
+  get_out: cli.File?,          // find get-outs, from the calls in this list
+  limit: Limit?,               // the most calls in a get-out, or else 8
+} where limit is none or get_out is not none, "--within needs --get-out"
 
 Options is cli.Cli {
-  library as "LIBRARY", sequences as "SEQUENCES", steps as "-s --steps"
+  library as "LIBRARY",
+  sequences as "SEQUENCES",
+  steps as "-s --steps",
+  get_out as "--get-out LIST",
+  limit as "--within N"
 }
 
 data BadInput { message: Text }
@@ -40,7 +50,7 @@ fn load<T: Owned>(path: Path?, parse: fn(Str) -> T fails Mistake) -> T {
 }
 
 // Prints the report, and returns how many sequences have problems.
-fn check_all(calls: Library, written: [Sequence], shows_steps: Bool) -> Int {
+fn check_all(calls: Library, written: [Sequence], shows_steps: Bool, edit finder: Finder?) -> Int {
   claim if succeeds {
     (result == 0) == every sequence in written {
       walk.walk(Square.squared_set(), calls, sequence.calls).is_faultless()
@@ -53,6 +63,9 @@ fn check_all(calls: Library, written: [Sequence], shows_steps: Bool) -> Int {
       walked = walk.walk(Square.squared_set(), calls, sequence.calls)
       if not walked.is_faultless() { faulty += 1 }
       print(report.of_sequence(sequence, walked, shows_steps))
+      if walked.is_unresolved() and edit finder is some(searching) {
+        print(report.of_get_outs(searching.find(walked), searching.limit))
+      }
     }
 
     print(report.summary(written.size, faulty))
@@ -82,7 +95,16 @@ fn main() -> u8 {
     return complain(2, e.message)
   }
 
-  faulty = check_all(calls, written, options.steps) catch e {
+  var finder: Finder? = none
+  if options.get_out is some(list) {
+    known = load(list.path(), text => repertoire.read(text, calls)) catch e {
+      return complain(2, e.message)
+    }
+
+    finder = Finder(known, options.limit else default_limit)
+  }
+
+  faulty = check_all(calls, written, options.steps, edit finder) catch e {
     return complain(3, "the report is incomplete: {e.unquoted()}")
   }
 

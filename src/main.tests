@@ -4,6 +4,7 @@ import server/scenarios { CommandResult, run_command, write_file }
 import ./cue
 import ./dance
 import ./mainstream
+import ./model_get_out
 import ./model_report
 
 const definitions = """
@@ -199,8 +200,9 @@ fn random_calls(edit rng: Rng, calls: Library) -> List<Text> {
   spoken
 }
 
-// Checks a file of random sequences, and returns the report.
-fn checked_against_the_model(edit rng: Rng, count: Int) -> Text {
+// Checks a file of random sequences, and returns the report. It asks for get-outs if there's a
+// list.
+fn checked_against_the_model(edit rng: Rng, count: Int, list: [Text] = [], limit: Int = 1) -> Text {
   library_text = "{mainstream.text.utf8_lossy()}\n{misfits}"
   calls = library.read(library_text)
   shows_steps = rng.below(2) == 0
@@ -210,6 +212,10 @@ fn checked_against_the_model(edit rng: Rng, count: Int) -> Text {
     input.add("sequence\n{spoken.join("\n")}\n")
     model = model_report.expected(spoken, line, calls, shows_steps)
     expected.add("Sequence {number} (line {line}): {model.headline}\n{model.details}")
+    if list.size > 0 and model.headline == "doesn't resolve" {
+      expected.add(model_get_out.printed(model_get_out.expected(calls, spoken, list, limit), limit))
+    }
+
     if model.headline != "resolves" { faulty += 1 }
     line += 1 + spoken.size
   }
@@ -218,7 +224,10 @@ fn checked_against_the_model(edit rng: Rng, count: Int) -> Text {
   expected.add("{count} {noun} checked, {faulty} with problems\n")
   with_tool(() => {
     write_file("calls", library_text)
-    result = run_command(if shows_steps { "calls --steps" } else { "calls" }, input: input)
+    write_file("list", list.join("\n"))
+    var arguments: Text = if shows_steps { "calls --steps" } else { "calls" }
+    if list.size > 0 { arguments.add(" --get-out list --within {limit}") }
+    result = run_command(arguments, input: input)
     ways = ["    either ", "    or ", "    as "]
     printed = result.stdout.lines().filter(one => not ways.any(start => one.starts_with(start)))
     expect printed == expected.lines()
@@ -252,5 +261,84 @@ test "a file that isn't UTF-8 gives 2" with scenarios {
     write_file("good", latin_1)
     expect run_command("calls good")
       == CommandResult { exit_code: 2, stderr: "squarecheck: good: the text isn't UTF-8\n" }
+  })
+}
+
+const short_list: List<Text> = [
+  "Half Sashay",
+  "Muddle",
+  "California Twirl",
+  "Boys Run",
+  "Heads Half Sashay",
+  "Star Thru",
+  "Right and Left Thru",
+  "Centers Pass Thru",
+  "Forward",
+  "Trade",
+]
+
+test "asking for get-outs adds the model's to the report, and changes nothing else" (seed: u32)
+    with scenarios {
+  var rng = random.new(seed), list = copy short_list
+  if rng.below(2) == 0 { list.extend(["last: Allemande Left", "last: Trade"]) }
+  rng.shuffle(edit list)
+  limit = 1 + rng.below(3)
+  _ = checked_against_the_model(edit rng, 3, list, limit)
+}
+
+test "so it does on a long file that has every kind of headline" with scenarios {
+  var rng = random.new(2)
+  printed = checked_against_the_model(edit rng, 200, short_list, 2)
+  for words in [
+    ": resolves\n",
+    "resolves, but",
+    "stops at",
+    "get-out 3:",
+    "no get-out within 2 calls",
+  ] {
+    expect printed.contains(words)
+  }
+}
+
+test "get-outs don't change the exit code of a file that needs none" with scenarios {
+  with_tool(() => {
+    write_file("list", "Trade")
+    expect run_command("calls good --get-out list --within {each(1, 12)}")
+      == run_command("calls good")
+  })
+}
+
+test "a mistake in the list gives 2, even if no sequence needs a get-out" with scenarios {
+  with_tool(() => {
+    write_file("list", "Trade\n\nlast: Alamand Left\n")
+    (list, message) = each(
+      ("list", "list, line 3: \"Alamand Left\" isn't in the library"),
+      ("nowhere", "nowhere: no such file or folder"),
+    )
+    expect run_command("calls good --get-out {list}")
+      == CommandResult { exit_code: 2, stderr: "squarecheck: {message}\n" }
+  })
+}
+
+test "--within needs --get-out, and a number from 1 to 12" with scenarios {
+  with_tool(() => {
+    write_file("list", "Trade")
+    options = each(
+      "--within 8",
+      "--get-out list --within 0",
+      "--get-out list --within 13",
+      "--get-out list --within many",
+    )
+    result = run_command("calls good {options}")
+    expect result.exit_code == 2 and result.stdout == "" and result.stderr.contains("--within")
+  })
+}
+
+test "a get-out can't send control characters to the terminal" with scenarios {
+  with_tool(() => {
+    write_file("calls", "call Tu\u{1b}rn\nfrom a^\nto av")
+    write_file("list", "Tu\u{1b}rn")
+    result = run_command("calls --get-out list", input: "sequence\nTu\u{1b}rn")
+    expect result.stdout.contains("  get-out 1:\n    Tu\u{fffd}rn\n\n")
   })
 }

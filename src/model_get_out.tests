@@ -43,3 +43,14 @@ pub fn expected(calls: Library, sequence: [Text], lines: [Text], limit: Int) -> 
 
   []
 }
+
+// Returns what the report says about these get-outs.
+pub fn printed(found: [List<Text>], limit: Int) -> Text {
+  if found.is_empty() {
+    return "  no get-out within {limit} call{if limit > 1 { "s" } else { "" }}\n\n"
+  }
+
+  List
+    .filled_by(found.size, at => "  get-out {at + 1}:\n    {found[at].join("\n    ")}\n\n")
+    .join("")
+}

@@ -3,6 +3,7 @@ import printf
 import ./dance { Refusal, Way }
 import ./diagram
 import ./ending { Couple, Ending }
+import ./get_out { GetOut, Limit }
 import ./hands { Hand }
 import ./sequences { Sequence }
 import ./square { Dancer, Square }
@@ -131,6 +132,21 @@ pub fn of_sequence(sequence: Sequence, walk: Walk, shows_steps: Bool) -> Text {
       out.add("  at the end, {fault}\n")
       add_diagram(edit out, walk.square_after(danced))
     }
+  }
+
+  out
+}
+
+pub fn of_get_outs(found: [GetOut], limit: Limit) -> Text {
+  if found.is_empty() {
+    return "  no get-out within {limit.with_noun("call", "calls")}\n\n"
+  }
+
+  var out = ""
+  for index, calls in found {
+    out.add("  get-out {index + 1}:\n")
+    for call in calls { out.add("    {printf.replace_control_chars(call.spoken)}\n") }
+    out.add("\n")
   }
 
   out

@@ -115,3 +115,8 @@ pub fn Walk.is_faultless(self) -> Bool {
 
   @verdict is :finished(:resolved) and not @reuses_a_hand()
 }
+
+// Tells whether every call was danced, and the ending is wrong.
+pub fn Walk.is_unresolved(self) -> Bool {
+  @verdict is :finished(judged) and judged is not :resolved
+}
