@@ -54,3 +54,32 @@ awk 'BEGIN {
 }' >> crowded
 printf 'sequence\nHeads Square Thru\nLine Up\nCrowd\n' | expect_exit 1 crowded
 expect_line "  line 4, Crowd: impossible: the groups that fit can't all dance at once"
+
+# Get-outs from the example list, for an opener followed by any two of its plain calls.
+awk '/^[A-Z]/ { calls[n++] = $0 } END { for (i = 0; i < n; i++) for (j = 0; j < n; j++)
+  print "sequence\nHeads Star Thru\nCenters Pass Thru\n" calls[i] "\n" calls[j] }' \
+  "$examples/get-outs.txt" > lost
+expect_exit 1 "$examples/calls.txt" lost
+mv out plain
+expect_exit 1 "$examples/calls.txt" lost --get-out "$examples/get-outs.txt"
+offered=$(grep -c '^  get-out' out)
+[ "$(grep -c 'get-out 1:' out)" = "$(grep -c "doesn't resolve" out)" ] || { echo "one has none"; exit 1; }
+
+# They're all that's added to the report.
+sed '/^  get-out /,/^$/d' out | diff plain -
+
+# Each one resolves its sequence, and no call of it, from the fifth on, uses a hand twice running.
+awk 'NR == FNR { lines[FNR] = $0; next }
+  /^Sequence/ { at = $4 + 0 }
+  /^  get-out/ { for (i = 0; i < 5; i++) print lines[at + i] }
+  /^    [A-Z]/' lost out > found
+expect_exit 1 "$examples/calls.txt" found
+[ "$(grep -c '): resolves' out)" = "$offered" ] || { echo "not all $offered resolve"; exit 1; }
+awk '/^Sequence/ { at = $4 + 0 } /^  line/ && $2 + 0 > at + 4 { print; exit 1 }' out
+
+# The longest search with that list: its finishing call names nobody, so every square is tried.
+{ grep -v '^last:' "$examples/get-outs.txt"; echo 'last: Boys Girls Trade'; } > hopeless
+started=$(date +%s)
+printf 'sequence\nHeads Square Thru\n' | expect_exit 1 "$examples/calls.txt" --get-out hopeless --within 12
+expect_line '  no get-out within 12 calls'
+[ $(($(date +%s) - started)) -le 10 ] || { echo "the search took over 10 seconds"; exit 1; }
