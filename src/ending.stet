@@ -82,11 +82,14 @@ spec fn steps_between(one: Point, other: Point) -> Int {
   (max(one.x - other.x, other.x - one.x) + max(one.y - other.y, other.y - one.y) + 1) / 2
 }
 
-pub fn judge(square: Square) -> Ending {
-  claim (result is :resolved) == every couple in couples {
+pub spec fn is_resolved(square: Square) -> Bool {
+  every couple in couples {
     is_paired(square, couple) and turns_left(square, couple - 1, couple % 4)
   }
+}
 
+pub fn judge(square: Square) -> Ending {
+  claim (result is :resolved) == is_resolved(square)
   claim (result is :apart(_)) == any couple in couples { is_apart(square, couple) }
   claim (result is :out_of_order or result is :resolved)
     == every couple in couples { is_paired(square, couple) }

@@ -2,9 +2,12 @@
 //
 // It tries get-outs of one call, then of two, and so on, each time in the list's order. There are
 // far fewer squares than ways to reach them, so it remembers what it learns about each square.
+part rules/get_out, proofs/get_out
+
 import arrays
 import ./dance
 import ./ending
+import ./floor { Facing, Turns }
 import ./hands { Hand, Hands }
 import ./repertoire { Choice, Repertoire }
 import ./square { Square }
@@ -42,10 +45,18 @@ fn reuses_a_hand(from: Position, lead: Lead) -> Bool {
 
 // Returns the calls that can be danced from the square. A last call has to resolve it, too.
 fn leads_from(square: Square, known: Repertoire, is_last: Bool) -> List<Lead> {
+  claim are_all_leads(square, known, is_last, result)
+
   var leads = List<Lead>()
   for index, choice in known.choices(is_last) {
+    invariant are_leads(square, known.choices(is_last), is_last, index, leads)
+
     :danced(step) = dance.perform(square, choice.cue) else continue
     if is_last and ending.judge(step.after) is not :resolved { continue }
+    proof ending.turning_resolves_nothing(
+      step.after,
+      step.after.spot(:boy_1).facing.turns_to(:north),
+    )
     leads.push(Lead {
       choice: index,
       first_hands: arrays.map(step.hands, hands => hands.first),
@@ -65,10 +76,14 @@ pub type Finder {
   // Positions, each with a number of calls that no get-out from there has.
   dead_ends: Set<(Position, Int)> = Set(),
 }
+  claim every key, leads in @leads { are_all_leads(key.0, @known, key.1, leads) }
+  claim every dead_end in @dead_ends { is_dead_end(@known, dead_end.0, dead_end.1) }
 
 pub fn Finder.new(known: Repertoire, limit: Limit) -> Finder { Finder { known, limit } }
 
 fn Finder.leads_from(edit self, square: Square, is_last: Bool) -> Frozen<List<Lead>> {
+  claim are_all_leads(square, @known, is_last, result)
+
   if @leads.get((square, is_last)) is some(leads) { return leads }
   leads = Frozen.of(leads_from(square, @known, is_last))
   @leads[(square, is_last)] = leads
@@ -76,31 +91,68 @@ fn Finder.leads_from(edit self, square: Square, is_last: Bool) -> Frozen<List<Le
 }
 
 // Returns the first few get-outs that have exactly `length` calls.
-fn Finder.search(edit self, from: Position, length: Int) -> List<GetOut> {
-  require length >= 1
+fn Finder.search(edit self, from: Position, length: Limit) -> List<GetOut> {
+  claim @known == old @known and @limit == old @limit
+  claim every calls in result { calls.size == length and gets_out(@known, from, calls) }
+  claim if result.is_empty() { is_dead_end(@known, from, length) }
+  claim result.size <= 3
 
   var found = List<GetOut>()
   if @dead_ends.has((from, length)) { return found }
 
   is_last = length == 1
-  for lead in @leads_from(from.square, is_last) {
+  leads = @leads_from(from.square, is_last)
+  for at, lead in leads {
+    invariant @known == old @known and @limit == old @limit and found.size < 3
+    invariant every calls in found { calls.size == length and gets_out(@known, from, calls) }
+    invariant if found.is_empty() {
+      every earlier in leads[..at] { leads_nowhere(@known, from, earlier, length) }
+    }
+
     if reuses_a_hand(from, lead) { continue }
     rests: List<GetOut> = if is_last { [[]] } else { @search(lead.to, length - 1) }
     for rest in rests {
-      found.push([@known.choices(is_last)[lead.choice]] + rest)
+      calls: GetOut = [@known.choices(is_last)[lead.choice]] + rest
+      prove calls[1..] == rest
+      proof one_call_at_a_time(@known, from, lead, calls)
+      found.push(calls)
       if found.size == most_offered { return found }
     }
   }
 
-  if found.is_empty() { @dead_ends.add((from, length)) }
+  if found.is_empty() {
+    proof no_lead_means_no_get_out(@known, from, leads, length)
+    @dead_ends.add((from, length))
+  }
+
   found
 }
 
 // Returns the first few of the shortest get-outs from where the walk ended, in the list's order.
 pub fn Finder.find(edit self, walked: Walk) -> List<GetOut> {
+  claim @known == old @known and @limit == old @limit
+  claim result.size <= 3
+    and every calls in result { calls.size <= @limit and is_get_out(@known, walked, calls) }
+
+  // If the list has any get-out within the limit, some are found, and none of them is longer.
+  claim every other: GetOut {
+    if other.size <= @limit and is_get_out(@known, walked, other) {
+      result.size > 0 and every calls in result { calls.size <= other.size }
+    }
+  }
+
   used = walked.steps.last()?.hands else [Hands {}; 8]
   from = position_of(walked.square_after(walked.steps.size), used)
-  for length in 1..=@limit {
+  prove every calls: GetOut {
+    is_get_out(@known, walked, calls) == gets_out(@known, from, calls)
+  } by {
+    a_position_has_all_that_matters(walked.square_after(walked.steps.size), used, calls)
+  }
+
+  for length in 1..@limit + 1 {
+    invariant @known == old @known and @limit == old @limit
+    invariant every shorter in 1..length { is_dead_end(@known, from, shorter) }
+
     found = @search(from, length)
     if not found.is_empty() { return found }
   }

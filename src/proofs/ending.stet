@@ -17,3 +17,12 @@ pub proof fn turning_changes_no_ending(square: Square, turns: Turns) {
   couples_turn_with_the_square(square, turns, 3)
   couples_turn_with_the_square(square, turns, 4)
 }
+
+pub proof fn turning_resolves_nothing(square: Square, turns: Turns) {
+  claim is_resolved(square.turned(turns)) == is_resolved(square)
+
+  couples_turn_with_the_square(square, turns, 1)
+  couples_turn_with_the_square(square, turns, 2)
+  couples_turn_with_the_square(square, turns, 3)
+  couples_turn_with_the_square(square, turns, 4)
+}

@@ -1,0 +1,136 @@
+// The search misses no get-out, and makes none up.
+part of get_out
+
+spec fn Position.hands(self) -> [Hands; 8] { arrays.map(@last_hands, hand => Hands { last: hand }) }
+
+spec fn gets_out(known: Repertoire, from: Position, calls: [Choice]) -> Bool {
+  are_listed(known, calls) and leads_home(from.square, from.hands(), calls)
+}
+
+// Tells whether dancing the call from the square has the lead's hands and ending.
+spec fn is_lead(square: Square, choice: Choice, lead: Lead) -> Bool {
+  opaque
+  dance.perform(square, choice.cue) returns _
+    and dance.perform(square, choice.cue) is :danced(step)
+    and (every at in 0..8 { lead.first_hands[at] == step.hands[at].first })
+    and lead.to == position_of(step.after, step.hands)
+}
+
+spec fn can_lead(square: Square, choice: Choice, is_last: Bool) -> Bool {
+  dance.perform(square, choice.cue) returns _
+    and dance.perform(square, choice.cue) is :danced(step)
+    and if is_last { ending.is_resolved(step.after) }
+}
+
+// Tells whether these are the leads of the first `count` choices.
+spec fn are_leads(
+  square: Square,
+  choices: [Choice],
+  is_last: Bool,
+  count: Int,
+  leads: [Lead],
+) -> Bool {
+  (every lead in leads {
+    0 <= lead.choice < choices.size
+      and is_lead(square, choices[lead.choice], lead)
+      and if is_last { ending.is_resolved(lead.to.square) }
+  })
+    and every index in 0..choices.size {
+      if index < count and can_lead(square, choices[index], is_last) {
+        any lead in leads { lead.choice == index }
+      }
+    }
+}
+
+spec fn are_all_leads(square: Square, known: Repertoire, is_last: Bool, leads: [Lead]) -> Bool {
+  opaque
+  are_leads(square, known.choices(is_last), is_last, known.choices(is_last).size, leads)
+}
+
+spec fn is_dead_end(known: Repertoire, from: Position, length: Int) -> Bool {
+  opaque
+  every calls: GetOut { not (calls.size == length and gets_out(known, from, calls)) }
+}
+
+// Only the last hands matter, and not how the square lies.
+proof fn turning_changes_no_get_out(
+  square: Square,
+  used: [Hands; 8],
+  alike: [Hands; 8],
+  calls: [Choice],
+  turns: Turns,
+) {
+  require leads_home(square, used, calls), every at in 0..8 { alike[at].last == used[at].last }
+  claim leads_home(square.turned(turns), alike, calls)
+
+  if calls.size == 0 {
+    ending.turning_resolves_nothing(square, turns)
+  } else if dance.perform(square, calls[0].cue) is :danced(step) {
+    dance.turning_stalls_no_call(square, calls[0].cue, turns)
+    dance.turning_changes_no_call(square, calls[0].cue, turns)
+    turning_changes_no_get_out(step.after, step.hands, step.hands, calls[1..], turns)
+  }
+}
+
+proof fn a_position_has_all_that_matters(square: Square, used: [Hands; 8], calls: [Choice]) {
+  spec position = position_of(square, used)
+  claim leads_home(position.square, position.hands(), calls) == leads_home(square, used, calls)
+
+  facing = square.spot(:boy_1).facing
+  if leads_home(square, used, calls) {
+    turning_changes_no_get_out(square, used, position.hands(), calls, facing.turns_to(:north))
+  }
+
+  if leads_home(position.square, position.hands(), calls) {
+    back = Facing.north.turns_to(facing)
+    turning_changes_no_get_out(position.square, position.hands(), used, calls, back)
+    prove identical(position.square.turned(back), square)
+  }
+}
+
+// A get-out is a lead, and then a get-out from where that ends.
+proof fn one_call_at_a_time(known: Repertoire, from: Position, lead: Lead, calls: [Choice]) {
+  require calls.size > 0, is_lead(from.square, calls[0], lead)
+  claim gets_out(known, from, calls)
+    == (known.choices(calls.size == 1).has(calls[0])
+      and not reuses_a_hand(from, lead)
+      and if calls.size == 1 {
+        ending.is_resolved(lead.to.square)
+      } else {
+        gets_out(known, lead.to, calls[1..])
+      })
+
+  if dance.perform(from.square, calls[0].cue) is :danced(step) {
+    a_position_has_all_that_matters(step.after, step.hands, calls[1..])
+  }
+}
+
+spec fn leads_nowhere(known: Repertoire, from: Position, lead: Lead, length: Int) -> Bool {
+  reuses_a_hand(from, lead) or (length > 1 and is_dead_end(known, lead.to, length - 1))
+}
+
+proof fn no_lead_is_missed(known: Repertoire, from: Position, leads: [Lead], calls: [Choice]) {
+  require are_all_leads(from.square, known, calls.size == 1, leads)
+  require gets_out(known, from, calls), calls.size <= 12
+  claim any lead in leads { not leads_nowhere(known, from, lead, calls.size) }
+
+  choices = known.choices(calls.size == 1)
+  prove choices.has(calls[0]) and can_lead(from.square, calls[0], calls.size == 1)
+  if choices.find(calls[0]) is some(index)
+      and leads.first_where(lead => lead.choice == index) is some(lead) {
+    one_call_at_a_time(known, from, lead, calls)
+    prove not leads_nowhere(known, from, lead, calls.size)
+  }
+}
+
+proof fn no_lead_means_no_get_out(known: Repertoire, from: Position, leads: [Lead], length: Limit) {
+  require are_all_leads(from.square, known, length == 1, leads)
+  require every lead in leads { leads_nowhere(known, from, lead, length) }
+  claim is_dead_end(known, from, length)
+
+  prove every calls: GetOut { not (calls.size == length and gets_out(known, from, calls)) } by {
+    if calls.size == length and gets_out(known, from, calls) {
+      no_lead_is_missed(known, from, leads, calls)
+    }
+  }
+}
