@@ -2,15 +2,17 @@
 //
 // It tries get-outs of one call, then of two, and so on, each time in the list's order. There are
 // far fewer squares than ways to reach them, so it remembers what it learns about each square.
-part rules/get_out, proofs/get_out
+part rules/get_out, proofs/get_out, proofs/adding_calls
 
 import arrays
-import ./dance
+import ./cue
+import ./dance { Step }
 import ./ending
 import ./floor { Facing, Turns }
 import ./hands { Hand, Hands }
+import ./library { Library }
 import ./repertoire { Choice, Repertoire }
-import ./square { Square }
+import ./square { Dancer, Square }
 import ./walk { Walk }
 
 const most_offered = 3

@@ -15,6 +15,11 @@ pub fn Repertoire.choices(self, is_last: Bool) -> [Choice] {
   if is_last and not @finishing.is_empty() { @finishing } else { @plain }
 }
 
+// Tells whether the call means the same when it's written in a sequence.
+pub spec fn Choice.is_understood(self, library: Library) -> Bool {
+  cue.understand(@spoken, library) returns _ and cue.understand(@spoken, library) == @cue
+}
+
 fn choice_of(words: [Text], line: Int, library: Library) -> Choice {
   if words.is_empty() {
     fail Mistake { line, message: "expected a call after \"last:\"" }
@@ -31,6 +36,11 @@ fn choice_of(words: [Text], line: Int, library: Library) -> Choice {
 }
 
 pub fn read(text: Str, library: Library) -> Repertoire {
+  claim if succeeds {
+    (every choice in result.plain { choice.is_understood(library) })
+      and every choice in result.finishing { choice.is_understood(library) }
+  }
+
   lines = source.lines_of(text)
   if lines.is_empty() { fail Mistake { line: 1, message: "there are no calls" } }
 

@@ -36,13 +36,13 @@ spec fn gives(before: Square, library: Library, spoken: Str, outcome: Outcome) -
   attempt(before, library, spoken) returns _ and attempt(before, library, spoken) == outcome
 }
 
-spec fn are_danced(start: Square, library: Library, calls: [Text], steps: [Step]) -> Bool {
+pub spec fn are_danced(start: Square, library: Library, calls: [Text], steps: [Step]) -> Bool {
   steps.size <= calls.size and every i in 0..steps.size {
     gives(if i == 0 { start } else { steps[i - 1].after }, library, calls[i], :danced(steps[i]))
   }
 }
 
-spec fn is_verdict(last: Square, library: Library, undanced: [Text], verdict: Verdict) -> Bool {
+pub spec fn is_verdict(last: Square, library: Library, undanced: [Text], verdict: Verdict) -> Bool {
   match verdict {
     :stopped(refusal) => undanced.size > 0 and gives(last, library, undanced[0], :refused(refusal))
     :finished(judged) =>
@@ -74,7 +74,7 @@ pub fn walk(start: Square, library: Library, calls: [Text]) -> Walk {
   Walk { start, steps, verdict }
 }
 
-spec fn Walk.reuses(self, index: Int, dancer: Dancer, hand: Hand) -> Bool {
+pub spec fn Walk.reuses(self, index: Int, dancer: Dancer, hand: Hand) -> Bool {
   1 <= index < @steps.size
     and @steps[index - 1].hands[Int(dancer)].last == hand
     and @steps[index].hands[Int(dancer)].first == hand

@@ -31,3 +31,19 @@ spec fn is_get_out(known: Repertoire, walked: Walk, calls: [Choice]) -> Bool {
     none => leads_home(walked.start, [Hands {}; 8], calls)
   }
 }
+
+// Tells whether the walk resolves, and nobody uses a hand twice running from this call on.
+spec fn is_faultless_from(walked: Walk, first: Int) -> Bool {
+  walked.verdict is :finished(:resolved) and every index in 0..walked.steps.size {
+    every hand in Hand.all {
+      every dancer in Dancer.all { index < first or not walked.reuses(index, dancer, hand) }
+    }
+  }
+}
+
+// Tells whether the sequence ends with these calls, as the list spells them.
+spec fn ends_with(library: Library, spoken: [Text], calls: [Choice]) -> Bool {
+  calls.size <= spoken.size and every at in 0..calls.size {
+    spoken[spoken.size - calls.size + at] == calls[at].spoken and calls[at].is_understood(library)
+  }
+}
