@@ -152,7 +152,7 @@ pub fn Finder.find(edit self, walked: Walk) -> List<GetOut> {
   }
 
   for length in 1..@limit + 1 {
-    invariant @known == old @known and @limit == old @limit
+    // This is why the first get-outs that are found are the shortest.
     invariant every shorter in 1..length { is_dead_end(@known, from, shorter) }
 
     found = @search(from, length)

@@ -84,6 +84,5 @@ pub proof fn a_get_out_is_what_resolves_the_sequence(
 
   count = min(before.steps.size, after.steps.size)
   walks_start_alike(before.start, library, sequence, longer, before.steps, after.steps, count)
-  prove after.steps.size >= sequence.size
   the_rest_leads_home(library, longer, after, calls)
 }

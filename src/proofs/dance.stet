@@ -21,9 +21,6 @@ pub proof fn turning_stalls_no_call(before: Square, cue: Cue, turns: Turns) {
   require perform(before, cue) returns _
   claim perform(before.turned(turns), cue) returns _
 
-  facing = before.spot(:boy_1).facing
   turned_facing = before.turned(turns).spot(:boy_1).facing
-  prove turned_facing == facing.turned(turns)
-  prove (turns + turned_facing.turns_to(:north)) % 4 == facing.turns_to(:north)
   square.turns_add_up(before, turns, turned_facing.turns_to(:north))
 }

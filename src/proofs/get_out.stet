@@ -66,6 +66,7 @@ proof fn turning_changes_no_get_out(
   if calls.size == 0 {
     ending.turning_resolves_nothing(square, turns)
   } else if dance.perform(square, calls[0].cue) is :danced(step) {
+    // The turned call comes to an end too, so that needn't be supposed.
     dance.turning_stalls_no_call(square, calls[0].cue, turns)
     dance.turning_changes_no_call(square, calls[0].cue, turns)
     turning_changes_no_get_out(step.after, step.hands, step.hands, calls[1..], turns)
@@ -115,7 +116,6 @@ proof fn no_lead_is_missed(known: Repertoire, from: Position, leads: [Lead], cal
   claim any lead in leads { not leads_nowhere(known, from, lead, calls.size) }
 
   choices = known.choices(calls.size == 1)
-  prove choices.has(calls[0]) and can_lead(from.square, calls[0], calls.size == 1)
   if choices.find(calls[0]) is some(index)
       and leads.first_where(lead => lead.choice == index) is some(lead) {
     one_call_at_a_time(known, from, lead, calls)
