@@ -4,7 +4,6 @@
 // far fewer squares than ways to reach them, so it remembers what it learns about each square.
 part rules/get_out, proofs/get_out, proofs/adding_calls
 
-import arrays
 import ./cue
 import ./dance { Step }
 import ./ending
@@ -22,26 +21,23 @@ pub type Limit = Int where 1 <= it <= 12
 
 pub type GetOut = List<Choice>
 
-// A hand or none for each dancer, in the order of `Dancer.all`.
-type HandEach = [Hand?; 8]
+// All that matters to the calls that come next. `used` has the hands of the call before.
+data Position { square: Square, used: [Hands; 8] }
 
-// All that matters to the calls that come next.
-data Position { square: Square, last_hands: HandEach }
-
-// The square is turned so that boy 1 faces north, since how it lies makes no difference.
+// How the square lies makes no difference, and nor do the hands that the call before started with.
+// So boy 1 is made to face north, and only the last hands are kept.
 fn position_of(square: Square, used: [Hands; 8]) -> Position {
-  Position {
-    square: square.turned(square.spot(:boy_1).facing.turns_to(:north)),
-    last_hands: arrays.map(used, hands => hands.last),
-  }
+  var last_only = used
+  for at in 0..8 { last_only[at].first = none }
+  Position { square: square.turned(square.spot(:boy_1).facing.turns_to(:north)), used: last_only }
 }
 
 // A call that can be danced from some square. `choice` is its index in `Repertoire.choices`.
-data Lead { choice: Int, first_hands: HandEach, to: Position }
+data Lead { choice: Int, hands: [Hands; 8], to: Position }
 
 fn reuses_a_hand(from: Position, lead: Lead) -> Bool {
   any at in 0..8 {
-    from.last_hands[at] is not none and from.last_hands[at] == lead.first_hands[at]
+    from.used[at].last is not none and from.used[at].last == lead.hands[at].first
   }
 }
 
@@ -59,11 +55,7 @@ fn leads_from(square: Square, known: Repertoire, is_last: Bool) -> List<Lead> {
       step.after,
       step.after.spot(:boy_1).facing.turns_to(:north),
     )
-    leads.push(Lead {
-      choice: index,
-      first_hands: arrays.map(step.hands, hands => hands.first),
-      to: position_of(step.after, step.hands),
-    })
+    leads.push(Lead { choice: index, hands: step.hands, to: position_of(step.after, step.hands) })
   }
 
   leads

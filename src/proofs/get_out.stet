@@ -1,10 +1,8 @@
 // The search misses no get-out, and makes none up.
 part of get_out
 
-spec fn Position.hands(self) -> [Hands; 8] { arrays.map(@last_hands, hand => Hands { last: hand }) }
-
 spec fn gets_out(known: Repertoire, from: Position, calls: [Choice]) -> Bool {
-  are_listed(known, calls) and leads_home(from.square, from.hands(), calls)
+  are_listed(known, calls) and leads_home(from.square, from.used, calls)
 }
 
 // Tells whether dancing the call from the square has the lead's hands and ending.
@@ -12,7 +10,7 @@ spec fn is_lead(square: Square, choice: Choice, lead: Lead) -> Bool {
   opaque
   dance.perform(square, choice.cue) returns _
     and dance.perform(square, choice.cue) is :danced(step)
-    and (every at in 0..8 { lead.first_hands[at] == step.hands[at].first })
+    and lead.hands == step.hands
     and lead.to == position_of(step.after, step.hands)
 }
 
@@ -75,16 +73,16 @@ proof fn turning_changes_no_get_out(
 
 proof fn a_position_has_all_that_matters(square: Square, used: [Hands; 8], calls: [Choice]) {
   spec position = position_of(square, used)
-  claim leads_home(position.square, position.hands(), calls) == leads_home(square, used, calls)
+  claim leads_home(position.square, position.used, calls) == leads_home(square, used, calls)
 
   facing = square.spot(:boy_1).facing
   if leads_home(square, used, calls) {
-    turning_changes_no_get_out(square, used, position.hands(), calls, facing.turns_to(:north))
+    turning_changes_no_get_out(square, used, position.used, calls, facing.turns_to(:north))
   }
 
-  if leads_home(position.square, position.hands(), calls) {
+  if leads_home(position.square, position.used, calls) {
     back = Facing.north.turns_to(facing)
-    turning_changes_no_get_out(position.square, position.hands(), used, calls, back)
+    turning_changes_no_get_out(position.square, position.used, used, calls, back)
     prove identical(position.square.turned(back), square)
   }
 }
