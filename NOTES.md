@@ -1,18 +1,20 @@
 # Notes
 
 ## Open questions
-- **May a get-out list have a call whose name starts with "sequence"?** The ticket doesn't list that among the mistakes, but here it's one. Added to a sequence, such a line would start a new one, which breaks rule 7.
+None.
 
 ## Rules that must always hold
 1. After every call, all eight dancers stand on different spots.
 2. A call that fits in conflicting ways is reported as ambiguous. The checker never picks one for the caller.
-3. Turning the whole square never changes a verdict.
+3. Turning the whole square never changes a verdict. The head positions turn with it, since they're where couples 1 and 3 started.
 4. Checking stops at a sequence's first impossible call, and not before.
 5. A sequence is said to resolve only if every dancer is beside their partner and the couples are in order.
 6. A dancer who ends one call with a hand and starts the next with the same hand is reported, and nobody else is.
 7. Any get-out that's printed, added to the end of its sequence, makes it resolve with no new problem.
 8. The list allows no shorter get-out than those printed, and "no get-out" is said only when there's none within the limit.
 9. Asking for get-outs changes nothing else in the report, nor the exit code.
+10. In a squared set, a call for the new heads is for exactly the dancers at the head positions, and one for the new sides is for exactly the others.
+11. The new heads and sides change nothing in the report of a sequence that doesn't name them, unless the get-out list does.
 
 ## Other rules that a caller would notice
 - A call that leaves any of its dancers with nothing to do is impossible, unless it says "those who can".
@@ -30,6 +32,8 @@
 - With "those who can", everyone who is in a group that fits has to dance. If they can't all do so at once, the call is ambiguous, and if nobody can, it's impossible.
 - The centers are the box or the line of four in the middle, or in a line of eight, the middle two of each half. The ends are the other four. Where there's no such shape, as in a squared set, a call for either is impossible.
 - Heads and sides are always the original ones, couples 1 and 3 and couples 2 and 4.
+- The new heads are whoever stands where couples 1 and 3 started, just before the call, and the new sides are the other four. All eight have to be on the spots of a squared set, facing any way, or the call names nobody. A call that takes everyone a quarter of the way around doesn't move the head positions.
+- `New` goes only right before heads, head, sides or side, in a sequence or a get-out list. Before any other word it makes an unknown call, as does saying `New Heads` twice, unless the library has that name. It takes the next word with it, so "New Head Ladies Chain" needs "Ladies Chain" in the library, and "Head Ladies Chain" won't do.
 - These are understood too: head, side, men, gents, ladies, women, center, centre, centres, end, outsides, all, everyone and everybody. A name in the library wins over such a word, so "Head Ladies Chain" is "Ladies Chain" for the heads.
 - A hand used twice running doesn't stop the checking. It's only looked for between calls, and not within one.
 - A line that starts with the word "sequence" always starts a new sequence, even if the library has a call of that name.
