@@ -310,6 +310,20 @@ call Separate Around One to a Line
   to    c> d< / a> b< / g> h< / e> f<
   named a b g h
 
+call Four Ladies Chain
+  from  av bv / c> . . d< / e> . . f< / g^ h^
+  to    hv bv / c> . . e< / d> . . f< / g^ a^
+  boys b c f g
+  hands none then left for b c f g
+  hands right then left for a d e h
+
+call Four Ladies Chain 3/4
+  from  av bv / c> . . d< / e> . . f< / g^ h^
+  to    dv bv / c> . . h< / a> . . f< / g^ e^
+  boys b c f g
+  hands none then left for b c f g
+  hands right then left for a d e h
+
 # Getting home. Each of these ends in a squared set, with each boy beside the girl he meets.
 
 call Allemande Left

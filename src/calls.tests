@@ -84,6 +84,17 @@ test "Separate Around One to a Line ends between the dancers who stood still" {
   expect_ending(home, "{who} Pass Thru,{who} Separate Around One to a Line", to)
 }
 
+test "Four Ladies Chain takes each girl across, and 3/4 takes her to the boy on her right" {
+  expect_ending(home, "Four Ladies Chain", "G1v B3v / B4> . . G4< / G2> . . B2< / B1^ G3^")
+  expect_ending(home, "Four Ladies Chain 3/4", "G2v B3v / B4> . . G1< / G3> . . B2< / B1^ G4^")
+}
+
+test "four ladies chain with the hands that two do" {
+  two = called("Heads Ladies Chain").steps[0].hands
+  four = called(each("Four Ladies Chain", "Four Ladies Chain 3/4")).steps[0].hands
+  for at in 0..8 { expect four[at] == two[at % 2] }
+}
+
 test "Half Sashay swaps partners without turning them" {
   expect_ending(lines, "Half Sashay", "B4v G4v B3v G3v / G1^ B1^ G2^ B2^")
 }
@@ -145,6 +156,8 @@ test "calls that mean the same end alike" {
       "Face Left,Face Right",
     ),
     (waves, "Hinge,Hinge", "Trade"),
+    ("Heads Ladies Chain", "Sides Ladies Chain", "Heads Ladies Chain,Four Ladies Chain"),
+    ("Promenade", "Four Ladies Chain 3/4,Four Ladies Chain 3/4", "Four Ladies Chain"),
   )
   expect square_after("{start},{one}") == square_after("{start},{other}")
 }
