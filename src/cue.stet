@@ -8,6 +8,12 @@ pub data Cue {
   those_who_can: Bool = false,  // whether dancers who are in no group may stand still
 }
 
+// Returns the designator that the words begin with, and how many of them it takes.
+fn designator_at_start(words: [Text]) -> (Designator, Int)? {
+  if words is ["new", word, ..] { return (try designator.from_word_after_new(word), 2) }
+  (try designator.from_word(words[0]), 1)
+}
+
 // The longest name in the library wins, so "Head Ladies Chain" is "Ladies Chain" for the heads,
 // even though "ladies" is a designator too.
 pub fn understand(spoken: Str, library: Library) -> Cue? {
@@ -22,10 +28,10 @@ pub fn understand(spoken: Str, library: Library) -> Cue? {
       those_who_can = true
       at += 3
     } else {
-      next = try designator.from_word(words[at])
+      (next, word_count) = try designator_at_start(words[at..])
       if designators.has(next) { return none }
       designators.push(next)
-      at += 1
+      at += word_count
     }
   }
 

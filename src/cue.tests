@@ -47,3 +47,34 @@ test "each word for the dancers goes with each name in the example library" {
 test "case doesn't matter in letters with accents either" {
   expect understand("heads CHASSÉ", library.read("call Chassé\nfrom a^\nto av")) is not none
 }
+
+test "new goes before the heads or the sides, and they combine with the other words" {
+  expect designators_in(each("New Heads Trade", "new  HEAD Ladies Chain")) == some([:new_heads])
+  expect designators_in(each("New Sides Trade", "NEW side Trade")) == some([:new_sides])
+  expect designators_in("New Side Girls Trade") == some([:new_sides, :girls])
+  expect designators_in("Heads Those Who Can New Heads Trade") == some([:heads, :new_heads])
+}
+
+test "new goes before nothing else, and the new heads can't be said twice" {
+  expect designators_in(
+    each(
+      "New",
+      "New Heads",
+      "New Trade",
+      "New Boys Trade",
+      "New New Heads Trade",
+      "New Those Who Can Heads Trade",
+      "Heads New Trade",
+      "New Heads New Head Trade",
+      "New Sides Boys New Sides Trade",
+    )
+  ) is none
+}
+
+test "a name in the library wins over the new words" {
+  calls = library.read("call Trade, New Wave, New Heads Trade, Head Spin\nfrom a^\nto av")
+  expect understand(each("New Wave", "New Heads Trade"), calls)?.designators == some([])
+  expect understand(each("New Heads New Wave", "New Heads New Heads Trade"), calls)?.designators
+    == some([:new_heads])
+  expect understand("New Head Spin", calls) is none
+}

@@ -3,7 +3,7 @@ part rules/dance, proofs/dance, proofs/search
 
 import ./breathing
 import ./cue { Cue }
-import ./designator
+import ./designator { HeadWalls }
 import ./floor { Facing, Turns }
 import ./groups { Group, are_separate, is_in, share_a_dancer }
 import ./hands { Hands }
@@ -211,10 +211,10 @@ fn dance_in_the_middle(before: Square, named: [Dancer], cue: Cue) -> Outcome? {
   :danced(Step { ..step, after })
 }
 
-fn dance_as_it_lies(before: Square, cue: Cue) -> Outcome {
-  claim is_due_as_it_lies(before, designator.named(cue.designators, before), cue, result)
+fn dance_as_it_lies(before: Square, walls: HeadWalls, cue: Cue) -> Outcome {
+  claim is_due_as_it_lies(before, designator.named(cue.designators, before, walls), cue, result)
 
-  named = designator.named(cue.designators, before)
+  named = designator.named(cue.designators, before, walls)
   if named.is_empty() { return :refused(:nobody) }
 
   in_place = dance_in_place(before, named, cue)
@@ -232,18 +232,19 @@ pub fn Outcome.turned(self, turns: Turns) -> Outcome {
 
 // Every call is worked out with the square turned so that boy 1 faces north. So whatever the
 // matching and the breathing do, the way that the square lies in the hall can't affect them.
-pub fn perform(before: Square, cue: Cue) -> Outcome {
+pub fn perform(before: Square, walls: HeadWalls, cue: Cue) -> Outcome {
   // The call is danced, impossible or ambiguous just as the rules in rules/dance.stet say.
   spec to_north = before.spot(:boy_1).facing.turns_to(:north)
   spec upright = before.turned(to_north)
   claim is_due_as_it_lies(
     upright,
-    designator.named(cue.designators, upright),
+    designator.named(cue.designators, upright, walls.turned(to_north)),
     cue,
     result.turned(to_north),
   )
 
   facing = before.spot(:boy_1).facing
-  dance_as_it_lies(before.turned(facing.turns_to(:north)), cue)
+  turns = facing.turns_to(:north)
+  dance_as_it_lies(before.turned(turns), walls.turned(turns), cue)
     .turned(Facing.north.turns_to(facing))
 }

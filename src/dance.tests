@@ -10,7 +10,7 @@ const lines = "G4v B4v G3v B3v / B1^ G1^ B2^ G2^"
 const trade = "from a^ b^;to bv av"
 
 fn tried(picture: Str, definition: Str, designators: List<Designator> = []) -> Outcome {
-  perform(drawn(picture), Cue { designators, call: defined(definition) })
+  perform(drawn(picture), :north_and_south, Cue { designators, call: defined(definition) })
 }
 
 fn ends_as(picture: Str) -> Outcome {
@@ -113,7 +113,11 @@ test "only two couples who face each other step in" {
 }
 
 fn those_who_can(picture: Str, definition: Str) -> Outcome {
-  perform(drawn(picture), Cue { designators: [], call: defined(definition), those_who_can: true })
+  perform(drawn(picture), :north_and_south, Cue {
+    designators: [],
+    call: defined(definition),
+    those_who_can: true,
+  })
 }
 
 test "those who can dance do, and the others stand still" {
@@ -182,8 +186,9 @@ test "the search agrees with trying every way" {
     call = defined(random_definition(edit rng))
     who: [Designator; 6] = [:everyone, :everyone, :everyone, :heads, :boys, :girls]
     designators: List<Designator> = [who[rng.below(6)]]
-    outcome = perform(before, Cue { designators, call })
-    expect model.without_ways(outcome) == model.outcome(before, Cue { designators, call })
+    outcome = perform(before, :north_and_south, Cue { designators, call })
+    expect model.without_ways(outcome)
+      == model.outcome(before, :north_and_south, Cue { designators, call })
     seen.increment(kind_of(outcome))
   }
 
@@ -196,9 +201,9 @@ fn is_closed_up(square: Square) -> Bool {
   every index in 1..8 { places[index] - places[index - 1] <= 2 }
 }
 
-fn checked_against_the_model(before: Square, cue: Cue) -> Outcome {
-  outcome = perform(before, cue)
-  expect model.without_ways(outcome) == model.outcome(before, cue)
+fn checked_against_the_model(before: Square, walls: HeadWalls, cue: Cue) -> Outcome {
+  outcome = perform(before, walls, cue)
+  expect model.without_ways(outcome) == model.outcome(before, walls, cue)
   if outcome is :danced(step) {
     expect is_closed_up(step.after) and is_closed_up(step.after.turned(1))
     expect is_symmetric(step.after) or not is_symmetric(before)
@@ -207,18 +212,21 @@ fn checked_against_the_model(before: Square, cue: Cue) -> Outcome {
   outcome
 }
 
-test "made-up calls agree with the model, and leave the square closed up" (seed: u32) {
+test "made-up calls agree with the model, and leave the square closed up" (
+  seed: u32,
+  walls: HeadWalls,
+) {
   var rng = random.new(seed)
   before = made_up.square(edit rng)
-  _ = checked_against_the_model(before, made_up.cue(edit rng, before))
+  _ = checked_against_the_model(before, walls, made_up.cue(edit rng, before, walls))
 }
 
 // Names what a case puts to use.
-fn features_of(before: Square, cue: Cue) -> Set<Text> {
+fn features_of(before: Square, walls: HeadWalls, cue: Cue) -> Set<Text> {
   var features = Set.of(cue.designators.map(designator => copy designator.name))
   if cue.those_who_can { features.add("those who can") }
 
-  named = designator.named(cue.designators, before)
+  named = designator.named(cue.designators, before, walls)
   for group in groups.find(before, named, cue.call) { features.add("group of {group.moves.size}") }
 
   has_no_way = dance_in_place(before, named, cue) is :refused(:no_group(_) | :no_split)
@@ -230,14 +238,17 @@ test "they agree on every kind of call, whether it's danced, impossible or ambig
   var rng = random.new(3), seen = Map<(Text, Text), Int>()
   for _ in 0..10_000 {
     before = made_up.square(edit rng)
-    cue = made_up.cue(edit rng, before)
-    outcome = checked_against_the_model(before, cue)
-    for feature in features_of(before, cue) { seen.increment((copy kind_of(outcome), feature)) }
+    walls = HeadWalls.all[rng.below(2)]
+    cue = made_up.cue(edit rng, before, walls)
+    outcome = checked_against_the_model(before, walls, cue)
+    for feature in features_of(before, walls, cue) {
+      seen.increment((copy kind_of(outcome), feature))
+    }
   }
 
   features = [
-    "heads", "sides", "boys", "girls", "centers", "ends", "those who can", "stepping in",
-    "group of 1", "group of 2", "group of 3", "group of 4", "group of 8",
+    "heads", "sides", "new_heads", "new_sides", "boys", "girls", "centers", "ends", "those who can",
+    "stepping in", "group of 1", "group of 2", "group of 3", "group of 4", "group of 8",
   ]
   for feature in features {
     for kind in ["danced", "ambiguous"] { expect seen[(copy kind, copy feature)] >= 10 }
@@ -267,11 +278,13 @@ test "real calls keep the square symmetric and compact, and work alike in every 
     for _ in 0..100 {
       spoken =
         cue.understand("{pick(edit rng, who)} {pick(edit rng, names)}", calls) else panic("unknown")
-      outcome = perform(before, spoken)
-      turned = before.turned(rng.below(4))
+      outcome = perform(before, :north_and_south, spoken)
+      turns = rng.below(4)
+      turned = before.turned(turns)
+      walls = HeadWalls.north_and_south.turned(turns)
 
       // This would hold trivially of `perform`, which always turns the square the same way first.
-      match (dance_as_it_lies(turned, spoken), perform(turned, spoken)) {
+      match (dance_as_it_lies(turned, walls, spoken), perform(turned, walls, spoken)) {
         (:refused(:ambiguous(_, _)), other) => expect other is :refused(:ambiguous(_, _))
         (one, other) => expect one == other
       }
@@ -308,8 +321,9 @@ test "from any two rows of four, two hinges come to a trade, wherever the heads 
     }
 
     before = Square.of(spots) else panic("each has a place")
-    :danced(halfway) = perform(before, hinge) else continue
-    expect perform(halfway.after, hinge) == perform(before, swap_places)
+    :danced(halfway) = perform(before, :north_and_south, hinge) else continue
+    expect perform(halfway.after, :north_and_south, hinge)
+      == perform(before, :north_and_south, swap_places)
     hinged += 1
   }
 

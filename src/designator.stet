@@ -1,7 +1,17 @@
 // The words that say who is to dance a call, as in "Heads Square Thru".
+import ./floor { Point, Turns }
 import ./square { Dancer, Square }
 
-pub type Designator = everyone | heads | sides | boys | girls | centers | ends
+pub type Designator =
+  | everyone
+  | heads
+  | sides
+  | new_heads
+  | new_sides
+  | boys
+  | girls
+  | centers
+  | ends
 
 pub table from_word(word: Str) -> Designator? {
   "everyone" or "everybody" or "all" => :everyone
@@ -12,6 +22,39 @@ pub table from_word(word: Str) -> Designator? {
   "centers" or "center" or "centres" or "centre" => :centers
   "ends" or "end" or "outsides"      => :ends
   else                               => none
+}
+
+// Reads the word that follows "new".
+pub table from_word_after_new(word: Str) -> Designator? {
+  "heads" or "head" => :new_heads
+  "sides" or "side" => :new_sides
+  else              => none
+}
+
+// The walls that couples 1 and 3 had their backs to at the start. Calls don't change them, but they
+// turn when the whole square does.
+pub type HeadWalls = north_and_south | east_and_west
+
+pub fn HeadWalls.of(start: Square) -> HeadWalls {
+  if start.spot(:boy_1).facing is :north | :south { :north_and_south } else { :east_and_west }
+}
+
+pub fn HeadWalls.turned(self, turns: Turns) -> HeadWalls {
+  if turns % 2 == 0 { return self }
+  if self is :north_and_south { :east_and_west } else { :north_and_south }
+}
+
+// Tells whether a squared set has a spot here, by one of these walls.
+fn HeadWalls.have_a_spot(self, at: Point) -> Bool {
+  match self {
+    :north_and_south => at.x is -1 | 1 and at.y is -3 | 3
+    :east_and_west => at.x is -3 | 3 and at.y is -1 | 1
+  }
+}
+
+// Which way the dancers face doesn't matter.
+fn is_squared(square: Square) -> Bool {
+  square.spots.all(spot => HeadWalls.all.any(walls => walls.have_a_spot(spot.at)))
 }
 
 // A shape has the dancers whose distances from the middle, along it and across it, are listed.
@@ -42,11 +85,13 @@ fn centers_of(square: Square) -> List<Dancer>? {
   four_in(box, square) else four_in(line, square)
 }
 
-fn Designator.names(self, dancer: Dancer, square: Square) -> Bool {
+fn Designator.names(self, dancer: Dancer, square: Square, walls: HeadWalls) -> Bool {
   match self {
     :everyone => true
     :heads => dancer.couple is 1 | 3
     :sides => dancer.couple is 2 | 4
+    :new_heads => is_squared(square) and walls.have_a_spot(square.spot(dancer).at)
+    :new_sides => is_squared(square) and not walls.have_a_spot(square.spot(dancer).at)
     :boys => dancer.part is :boy
     :girls => dancer.part is :girl
     :centers => centers_of(square) is some(centers) and centers.has(dancer)
@@ -55,6 +100,8 @@ fn Designator.names(self, dancer: Dancer, square: Square) -> Bool {
 }
 
 // Returns the dancers who answer to all of the designators.
-pub fn named(designators: [Designator], square: Square) -> List<Dancer> {
-  Dancer.all.filter(dancer => designators.all(designator => designator.names(dancer, square)))
+pub fn named(designators: [Designator], square: Square, walls: HeadWalls) -> List<Dancer> {
+  Dancer.all.filter(
+    dancer => designators.all(designator => designator.names(dancer, square, walls))
+  )
 }

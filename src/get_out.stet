@@ -6,8 +6,9 @@ part rules/get_out, proofs/get_out, proofs/adding_calls
 
 import ./cue
 import ./dance { Step }
+import ./designator { HeadWalls }
 import ./ending
-import ./floor { Facing, Turns }
+import ./floor { Turns }
 import ./hands { Hand, Hands }
 import ./library { Library }
 import ./repertoire { Choice, Repertoire }
@@ -21,15 +22,22 @@ pub type Limit = Int where 1 <= it <= 12
 
 pub type GetOut = List<Choice>
 
-// All that matters to the calls that come next. `used` has the hands of the call before.
+// All that matters to the calls that come next. `used` has the hands of the call before. The head
+// walls are the north and the south.
 data Position { square: Square, used: [Hands; 8] }
 
-// How the square lies makes no difference, and nor do the hands that the call before started with.
-// So boy 1 is made to face north, and only the last hands are kept.
-fn position_of(square: Square, used: [Hands; 8]) -> Position {
+// How the square lies makes no difference, so long as its head walls turn with it. So boy 1 is made
+// to face north, or else east if that's what brings them to the north and the south.
+fn turns_to_position(square: Square, walls: HeadWalls) -> Turns {
+  to_north = square.spot(:boy_1).facing.turns_to(:north)
+  if walls.turned(to_north) is :north_and_south { to_north } else { (to_north + 1) % 4 }
+}
+
+// The hands that the call before started with make no difference, so only the last are kept.
+fn position_of(square: Square, walls: HeadWalls, used: [Hands; 8]) -> Position {
   var last_only = used
   for at in 0..8 { last_only[at].first = none }
-  Position { square: square.turned(square.spot(:boy_1).facing.turns_to(:north)), used: last_only }
+  Position { square: square.turned(turns_to_position(square, walls)), used: last_only }
 }
 
 // A call that can be danced from some square. `choice` is its index in `Repertoire.choices`.
@@ -49,13 +57,14 @@ fn leads_from(square: Square, known: Repertoire, is_last: Bool) -> List<Lead> {
   for index, choice in known.choices(is_last) {
     invariant are_leads(square, known.choices(is_last), is_last, index, leads)
 
-    :danced(step) = dance.perform(square, choice.cue) else continue
+    :danced(step) = dance.perform(square, :north_and_south, choice.cue) else continue
     if is_last and ending.judge(step.after) is not :resolved { continue }
     proof ending.turning_resolves_nothing(
       step.after,
-      step.after.spot(:boy_1).facing.turns_to(:north),
+      turns_to_position(step.after, :north_and_south),
     )
-    leads.push(Lead { choice: index, hands: step.hands, to: position_of(step.after, step.hands) })
+    to = position_of(step.after, :north_and_south, step.hands)
+    leads.push(Lead { choice: index, hands: step.hands, to })
   }
 
   leads
@@ -136,11 +145,12 @@ pub fn Finder.find(edit self, walked: Walk) -> List<GetOut> {
   }
 
   used = walked.steps.last()?.hands else [Hands {}; 8]
-  from = position_of(walked.square_after(walked.steps.size), used)
+  walls = HeadWalls.of(walked.start)
+  from = position_of(walked.square_after(walked.steps.size), walls, used)
   prove every calls: GetOut {
     is_get_out(@known, walked, calls) == gets_out(@known, from, calls)
   } by {
-    a_position_has_all_that_matters(walked.square_after(walked.steps.size), used, calls)
+    a_position_has_all_that_matters(walked.square_after(walked.steps.size), walls, used, calls)
   }
 
   for length in 1..@limit + 1 {

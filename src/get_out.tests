@@ -47,6 +47,16 @@ test "a get-out may follow Touch 1/4 with a call that keeps the hand" {
     == ["Swing Thru,Swing Thru,Boys Run,Slide Thru,Allemande Left"]
 }
 
+test "a get-out goes by the head positions, wherever boy 1 has got to" {
+  list = "New Heads Ladies Chain,New Sides Ladies Chain"
+  expect get_outs("Heads Ladies Chain", list) == ["New Heads Ladies Chain"]
+
+  // These calls leave couples 1 and 3 at the side positions.
+  around = "Heads Lead Right,Circle to a Line,Allemande Left"
+  expect called(around).steps[2].after.spot(:boy_1).facing is :east | :west
+  expect get_outs("{around},Heads Ladies Chain", list) == ["New Sides Ladies Chain"]
+}
+
 // Calls to go with the example library's: one that's ambiguous, and one that collides.
 const misfits = """
   call Muddle
@@ -64,6 +74,10 @@ const vocabulary: List<Text> = [
   "Sides Lead Right",
   "Heads Ladies Chain",
   "Heads Star Thru",
+  "Four Ladies Chain 3/4",
+  "New Head Ladies Chain",
+  "New Sides Lead Right",
+  "New Heads Half Sashay",
   "Pass Thru",
   "Right and Left Thru",
   "Star Thru",

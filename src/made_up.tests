@@ -2,7 +2,7 @@
 import random { Rng }
 import ./arrangement { Arrangement, Role }
 import ./cue { Cue }
-import ./designator { Designator }
+import ./designator { Designator, HeadWalls }
 import ./stepping
 import ./floor { Facing, Point, Spot }
 import ./hands { Hand, Hands }
@@ -128,18 +128,19 @@ fn arrangement(edit rng: Rng, square: Square, named: [Dancer], line: Int) -> Arr
   Arrangement { line, roles, gaps: if one_in(edit rng, 6) { [gap] } else { [] } }
 }
 
-pub fn cue(edit rng: Rng, square: Square) -> Cue {
+pub fn cue(edit rng: Rng, square: Square, walls: HeadWalls) -> Cue {
   var designators = List<Designator>()
   for _ in 0..[0, 1, 1, 1, 2][rng.below(5)] {
     designators.push(Designator.all[rng.below(Designator.all.size)])
   }
 
   // Few other choices could step into the middle.
-  couples: List<Designator> = [if one_in(edit rng, 2) { :heads } else { :sides }]
-  may_step_in = stepping.step_in(square, designator.named(couples, square)) is not none
+  fours: [Designator; 4] = [:heads, :sides, :new_heads, :new_sides]
+  couples: List<Designator> = [fours[rng.below(4)]]
+  may_step_in = stepping.step_in(square, designator.named(couples, square, walls)) is not none
   if may_step_in and not one_in(edit rng, 3) { designators = couples }
 
-  var named = designator.named(designators, square)
+  var named = designator.named(designators, square, walls)
   if named.is_empty() { named = [:boy_1] }
 
   var arrangements = List<Arrangement>()

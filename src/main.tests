@@ -162,10 +162,14 @@ const misfits = """
 
 // Most of the calls can be danced, and many leave the square resolved.
 fn random_calls(edit rng: Rng, calls: Library) -> List<Text> {
-  who = ["", "", "", "", "Heads ", "Heads ", "Sides ", "Boys ", "Centers ", "Those Who Can "]
+  who = [
+    "", "", "", "", "Heads ", "Heads ", "Sides ", "Boys ", "Centers ", "Those Who Can ",
+    "New Heads ", "New Sides ",
+  ]
   names = [
     "California Twirl",
     "Allemande Left",
+    "Four Ladies Chain 3/4",
     "Right and Left Thru",
     "Half Sashay",
     "Square Thru",
@@ -185,7 +189,8 @@ fn random_calls(edit rng: Rng, calls: Library) -> List<Text> {
   for _ in 0..=rng.below(6) {
     loop {
       call = "{who[rng.below(who.size)]}{names[rng.below(names.size)]}"
-      outcome = cue.understand(call, calls).map(understood => dance.perform(square, understood))
+      outcome = cue.understand(call, calls)
+        .map(understood => dance.perform(square, :north_and_south, understood))
       if outcome is some(:danced(step)) {
         square = step.after
       } else if rng.below(30) > 0 {
@@ -221,7 +226,7 @@ fn checked_against_the_model(edit rng: Rng, count: Int, list: [Text] = [], limit
   }
 
   noun = if count == 1 { "sequence" } else { "sequences" }
-  expected.add("{count} {noun} checked, {faulty} with problems\n")
+  expected.add("{count.with_commas()} {noun} checked, {faulty} with problems\n")
   with_tool(() => {
     write_file("calls", library_text)
     write_file("list", list.join("\n"))
@@ -245,7 +250,7 @@ test "the whole report and the exit code agree with the model" (seed: u32) with 
 
 test "they agree on a long file that has every kind of fault" with scenarios {
   var rng = random.new(1)
-  printed = checked_against_the_model(edit rng, 600)
+  printed = checked_against_the_model(edit rng, 1500)
   for words in [
     ": resolves\n", "resolves, but", "left hand", "right hand", "not in the library", "conflicting",
     "names nobody", "no starting", "can't all", "collide", "are apart", "partner's left",

@@ -4,7 +4,7 @@
 import ./arrangement { Arrangement }
 import ./cue { Cue }
 import ./dance { Outcome, Step }
-import ./designator { Designator }
+import ./designator { Designator, HeadWalls }
 import ./floor { Facing, Point, Spot }
 import ./groups { Group, Move }
 import ./hands { Hands }
@@ -286,11 +286,21 @@ fn centers(square: Square) -> List<Dancer>? {
     else four_on(square, [0, -3, 0, -1, 0, 1, 0, 3])
 }
 
-fn answers_to(dancer: Dancer, designator: Designator, square: Square) -> Bool {
+// Returns the four who stand where couples 1 and 3 started, if all eight are on a squared set's
+// spots.
+fn new_heads(square: Square, walls: HeadWalls) -> List<Dancer>? {
+  bottom_and_top = try four_on(square, [-1, -3, 1, -3, -1, 3, 1, 3])
+  left_and_right = try four_on(square, [-3, -1, -3, 1, 3, -1, 3, 1])
+  if walls is :north_and_south { bottom_and_top } else { left_and_right }
+}
+
+fn answers_to(dancer: Dancer, designator: Designator, square: Square, walls: HeadWalls) -> Bool {
   match designator {
     :everyone => true
     :heads => dancer is :boy_1 | :girl_1 | :boy_3 | :girl_3
     :sides => dancer is :boy_2 | :girl_2 | :boy_4 | :girl_4
+    :new_heads => new_heads(square, walls)?.has(dancer) == true
+    :new_sides => new_heads(square, walls)?.has(dancer) == false
     :boys => dancer is :boy_1 | :boy_2 | :boy_3 | :boy_4
     :girls => dancer is :girl_1 | :girl_2 | :girl_3 | :girl_4
     :centers => centers(square)?.has(dancer) == true
@@ -327,8 +337,10 @@ fn turned(square: Square, turns: Int) -> Square {
   Square.of(spots) else panic("turning brings nobody together")
 }
 
-pub fn outcome(square: Square, cue: Cue) -> Outcome {
-  named = Dancer.all.filter(dancer => cue.designators.all(word => answers_to(dancer, word, square)))
+pub fn outcome(square: Square, walls: HeadWalls, cue: Cue) -> Outcome {
+  named = Dancer.all.filter(
+    dancer => cue.designators.all(word => answers_to(dancer, word, square, walls))
+  )
   if named.is_empty() { return :refused(:nobody) }
 
   where_they_stand = in_place(square, named, cue)

@@ -55,7 +55,7 @@ pub fn expected(calls: [Text], line: Int, library: Library, shows_steps: Bool) -
   for index, spoken in calls {
     label = "line {line + 1 + index}, {spoken}"
     outcome: Outcome = match cue.understand(spoken, library) {
-      some(understood) => model.outcome(square, understood)
+      some(understood) => model.outcome(square, :north_and_south, understood)
       none => :refused(:unknown)
     }
 

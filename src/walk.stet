@@ -3,6 +3,7 @@ part proofs/walk
 
 import ./cue
 import ./dance { Outcome, Refusal, Step }
+import ./designator { HeadWalls }
 import ./ending { Ending }
 import ./floor { Turns }
 import ./hands { Hand }
@@ -21,30 +22,45 @@ fn square_after(start: Square, steps: [Step]) -> Square {
 // Returns the square after the first `count` calls.
 pub fn Walk.square_after(self, count: Int) -> Square { square_after(@start, @steps[..count]) }
 
-fn attempt(before: Square, library: Library, spoken: Str) -> Outcome {
+fn attempt(before: Square, walls: HeadWalls, library: Library, spoken: Str) -> Outcome {
   // A call that's understood is refused only when `perform` refuses it.
   claim match cue.understand(spoken, library) {
-    some(meant) => result == dance.perform(before, meant)
+    some(meant) => result == dance.perform(before, walls, meant)
     none => result is :refused(:unknown)
   }
 
   understood = cue.understand(spoken, library) else return :refused(:unknown)
-  dance.perform(before, understood)
+  dance.perform(before, walls, understood)
 }
 
-spec fn gives(before: Square, library: Library, spoken: Str, outcome: Outcome) -> Bool {
-  attempt(before, library, spoken) returns _ and attempt(before, library, spoken) == outcome
+spec fn gives(
+  before: Square,
+  walls: HeadWalls,
+  library: Library,
+  spoken: Str,
+  outcome: Outcome,
+) -> Bool {
+  attempt(before, walls, library, spoken) returns _
+    and attempt(before, walls, library, spoken) == outcome
 }
 
 pub spec fn are_danced(start: Square, library: Library, calls: [Text], steps: [Step]) -> Bool {
   steps.size <= calls.size and every i in 0..steps.size {
-    gives(if i == 0 { start } else { steps[i - 1].after }, library, calls[i], :danced(steps[i]))
+    before = if i == 0 { start } else { steps[i - 1].after }
+    gives(before, HeadWalls.of(start), library, calls[i], :danced(steps[i]))
   }
 }
 
-pub spec fn is_verdict(last: Square, library: Library, undanced: [Text], verdict: Verdict) -> Bool {
+pub spec fn is_verdict(
+  last: Square,
+  walls: HeadWalls,
+  library: Library,
+  undanced: [Text],
+  verdict: Verdict,
+) -> Bool {
   match verdict {
-    :stopped(refusal) => undanced.size > 0 and gives(last, library, undanced[0], :refused(refusal))
+    :stopped(refusal) =>
+      undanced.size > 0 and gives(last, walls, library, undanced[0], :refused(refusal))
     :finished(judged) =>
       undanced.size == 0 and ending.judge(last) returns _ and ending.judge(last) == judged
   }
@@ -57,6 +73,7 @@ pub fn walk(start: Square, library: Library, calls: [Text]) -> Walk {
   // The walk stops only at a call that's refused. Otherwise the ending is judged after the last.
   claim is_verdict(
     square_after(start, result.steps),
+    HeadWalls.of(start),
     library,
     calls[result.steps.size..],
     result.verdict,
@@ -64,7 +81,7 @@ pub fn walk(start: Square, library: Library, calls: [Text]) -> Walk {
 
   var steps = List<Step>()
   for spoken in calls {
-    match attempt(square_after(start, steps), library, spoken) {
+    match attempt(square_after(start, steps), HeadWalls.of(start), library, spoken) {
       :danced(step) => steps.push(step)
       :refused(refusal) => return Walk { start, steps, verdict: :stopped(refusal) }
     }

@@ -179,3 +179,22 @@ test "the heads can hinge twice at one end of each wave, and end in waves" {
   expect square_after_calls("{waves},Heads Hinge,Heads Hinge")
     == square_after_calls("{waves},Heads Trade")
 }
+
+test "the new heads step into the middle and back out as the heads do" {
+  who = each("Heads", "Sides")
+  call = each("Right and Left Thru", "Pass Thru", "Square Thru", "Lead Right")
+  expect called("New {who} {call}") == called("{who} {call}")
+}
+
+test "the head positions stay where couples 1 and 3 started, however the square lay then" {
+  calls = library.read("""
+    {definitions}
+    call Move Along
+      from av bv / c> . . d< / e> . . f< / g^ h^
+      to   dv fv / b> . . h< / a> . . g< / c^ e^
+    """)
+  start = Square.squared_set().turned(each(0..4))
+  expect walk(start, calls, ["Move Along", "New Heads Trade"])
+    == walk(start, calls, ["Move Along", "Sides Trade"])
+  expect walk(start, calls, ["Move Along", "New Heads Trade"]).steps.size == 2
+}

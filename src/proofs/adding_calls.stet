@@ -6,6 +6,7 @@ spec fn is_walk_of(library: Library, spoken: [Text], walked: Walk) -> Bool {
   walk.are_danced(walked.start, library, spoken, walked.steps)
     and walk.is_verdict(
       square_before(walked, walked.steps.size),
+      HeadWalls.of(walked.start),
       library,
       spoken[walked.steps.size..],
       walked.verdict,
@@ -41,19 +42,20 @@ proof fn walks_start_alike(
 
 proof fn the_rest_leads_home(library: Library, spoken: [Text], walked: Walk, calls: [Choice]) {
   spec first = spoken.size - calls.size
+  spec walls = HeadWalls.of(walked.start)
 
   require is_walk_of(library, spoken, walked), ends_with(library, spoken, calls)
   require first <= walked.steps.size
 
-  claim leads_home(square_before(walked, first), hands_before(walked, first), calls)
+  claim leads_home(square_before(walked, first), walls, hands_before(walked, first), calls)
     == is_faultless_from(walked, first)
 
   if calls.size > 0 {
     prove spoken[first] == calls[0].spoken and calls[0].is_understood(library)
     if first < walked.steps.size {
       the_rest_leads_home(library, spoken, walked, calls[1..])
-      prove dance.perform(square_before(walked, first), calls[0].cue) returns _
-      prove dance.perform(square_before(walked, first), calls[0].cue)
+      prove dance.perform(square_before(walked, first), walls, calls[0].cue) returns _
+      prove dance.perform(square_before(walked, first), walls, calls[0].cue)
         == :danced(walked.steps[first])
     }
   }

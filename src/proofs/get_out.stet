@@ -2,21 +2,21 @@
 part of get_out
 
 spec fn gets_out(known: Repertoire, from: Position, calls: [Choice]) -> Bool {
-  are_listed(known, calls) and leads_home(from.square, from.used, calls)
+  are_listed(known, calls) and leads_home(from.square, :north_and_south, from.used, calls)
 }
 
 // Tells whether dancing the call from the square has the lead's hands and ending.
 spec fn is_lead(square: Square, choice: Choice, lead: Lead) -> Bool {
   opaque
-  dance.perform(square, choice.cue) returns _
-    and dance.perform(square, choice.cue) is :danced(step)
+  dance.perform(square, :north_and_south, choice.cue) returns _
+    and dance.perform(square, :north_and_south, choice.cue) is :danced(step)
     and lead.hands == step.hands
-    and lead.to == position_of(step.after, step.hands)
+    and lead.to == position_of(step.after, :north_and_south, step.hands)
 }
 
 spec fn can_lead(square: Square, choice: Choice, is_last: Bool) -> Bool {
-  dance.perform(square, choice.cue) returns _
-    and dance.perform(square, choice.cue) is :danced(step)
+  dance.perform(square, :north_and_south, choice.cue) returns _
+    and dance.perform(square, :north_and_south, choice.cue) is :danced(step)
     and if is_last { ending.is_resolved(step.after) }
 }
 
@@ -53,36 +53,44 @@ spec fn is_dead_end(known: Repertoire, from: Position, length: Int) -> Bool {
 // Only the last hands matter, and not how the square lies.
 proof fn turning_changes_no_get_out(
   square: Square,
+  walls: HeadWalls,
   used: [Hands; 8],
   alike: [Hands; 8],
   calls: [Choice],
   turns: Turns,
 ) {
-  require leads_home(square, used, calls), every at in 0..8 { alike[at].last == used[at].last }
-  claim leads_home(square.turned(turns), alike, calls)
+  require leads_home(square, walls, used, calls),
+    every at in 0..8 { alike[at].last == used[at].last }
+  claim leads_home(square.turned(turns), walls.turned(turns), alike, calls)
 
   if calls.size == 0 {
     ending.turning_resolves_nothing(square, turns)
-  } else if dance.perform(square, calls[0].cue) is :danced(step) {
+  } else if dance.perform(square, walls, calls[0].cue) is :danced(step) {
     // The turned call comes to an end too, so that needn't be supposed.
-    dance.turning_stalls_no_call(square, calls[0].cue, turns)
-    dance.turning_changes_no_call(square, calls[0].cue, turns)
-    turning_changes_no_get_out(step.after, step.hands, step.hands, calls[1..], turns)
+    dance.turning_stalls_no_call(square, walls, calls[0].cue, turns)
+    dance.turning_changes_no_call(square, walls, calls[0].cue, turns)
+    turning_changes_no_get_out(step.after, walls, step.hands, step.hands, calls[1..], turns)
   }
 }
 
-proof fn a_position_has_all_that_matters(square: Square, used: [Hands; 8], calls: [Choice]) {
-  spec position = position_of(square, used)
-  claim leads_home(position.square, position.used, calls) == leads_home(square, used, calls)
+proof fn a_position_has_all_that_matters(
+  square: Square,
+  walls: HeadWalls,
+  used: [Hands; 8],
+  calls: [Choice],
+) {
+  spec position = position_of(square, walls, used)
+  claim leads_home(position.square, :north_and_south, position.used, calls)
+    == leads_home(square, walls, used, calls)
 
-  facing = square.spot(:boy_1).facing
-  if leads_home(square, used, calls) {
-    turning_changes_no_get_out(square, used, position.used, calls, facing.turns_to(:north))
+  turns = turns_to_position(square, walls)
+  if leads_home(square, walls, used, calls) {
+    turning_changes_no_get_out(square, walls, used, position.used, calls, turns)
   }
 
-  if leads_home(position.square, position.used, calls) {
-    back = Facing.north.turns_to(facing)
-    turning_changes_no_get_out(position.square, position.used, used, calls, back)
+  if leads_home(position.square, :north_and_south, position.used, calls) {
+    back = (4 - turns) % 4
+    turning_changes_no_get_out(position.square, :north_and_south, position.used, used, calls, back)
     prove identical(position.square.turned(back), square)
   }
 }
@@ -99,8 +107,8 @@ proof fn one_call_at_a_time(known: Repertoire, from: Position, lead: Lead, calls
         gets_out(known, lead.to, calls[1..])
       })
 
-  if dance.perform(from.square, calls[0].cue) is :danced(step) {
-    a_position_has_all_that_matters(step.after, step.hands, calls[1..])
+  if dance.perform(from.square, :north_and_south, calls[0].cue) is :danced(step) {
+    a_position_has_all_that_matters(step.after, :north_and_south, step.hands, calls[1..])
   }
 }
 

@@ -1,14 +1,20 @@
 // Turning the whole square doesn't change a sequence's verdict.
 part of walk
 
-proof fn turning_changes_no_attempt(before: Square, library: Library, spoken: Str, turns: Turns) {
-  require attempt(before, library, spoken) returns _
-  require attempt(before.turned(turns), library, spoken) returns _
-  claim attempt(before.turned(turns), library, spoken)
-    == attempt(before, library, spoken).turned(turns)
+proof fn turning_changes_no_attempt(
+  before: Square,
+  walls: HeadWalls,
+  library: Library,
+  spoken: Str,
+  turns: Turns,
+) {
+  require attempt(before, walls, library, spoken) returns _
+  require attempt(before.turned(turns), walls.turned(turns), library, spoken) returns _
+  claim attempt(before.turned(turns), walls.turned(turns), library, spoken)
+    == attempt(before, walls, library, spoken).turned(turns)
 
   if cue.understand(spoken, library) is some(understood) {
-    dance.turning_changes_no_call(before, understood, turns)
+    dance.turning_changes_no_call(before, walls, understood, turns)
   }
 }
 
@@ -30,7 +36,7 @@ proof fn walks_stay_in_step(
   if count > 0 {
     walks_stay_in_step(start, library, calls, turns, straight, turned, count - 1)
     before = if count == 1 { start } else { straight[count - 2].after }
-    turning_changes_no_attempt(before, library, calls[count - 1], turns)
+    turning_changes_no_attempt(before, HeadWalls.of(start), library, calls[count - 1], turns)
   }
 }
 
@@ -52,7 +58,7 @@ pub proof fn turning_changes_no_verdict(
   walks_stay_in_step(start, library, calls, turns, straight.steps, turned.steps, count)
   before = if count == 0 { start } else { straight.steps[count - 1].after }
   if count < calls.size {
-    turning_changes_no_attempt(before, library, calls[count], turns)
+    turning_changes_no_attempt(before, HeadWalls.of(start), library, calls[count], turns)
   } else {
     ending.turning_changes_no_ending(before, turns)
   }
