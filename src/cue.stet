@@ -8,6 +8,11 @@ pub data Cue {
   those_who_can: Bool = false,  // whether dancers who are in no group may stand still
 }
 
+// Tells whether the call is for the new heads or sides, so that the head walls matter to it.
+pub fn Cue.needs_walls(self) -> Bool {
+  @designators.has(:new_heads) or @designators.has(:new_sides)
+}
+
 // Returns the designator that the words begin with, and how many of them it takes.
 fn designator_at_start(words: [Text]) -> (Designator, Int)? {
   if words is ["new", word, ..] { return (try designator.from_word_after_new(word), 2) }

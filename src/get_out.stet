@@ -23,21 +23,23 @@ pub type Limit = Int where 1 <= it <= 12
 pub type GetOut = List<Choice>
 
 // All that matters to the calls that come next. `used` has the hands of the call before. The head
-// walls are the north and the south.
+// walls are taken to be the north and the south.
 data Position { square: Square, used: [Hands; 8] }
 
 // How the square lies makes no difference, so long as its head walls turn with it. So boy 1 is made
-// to face north, or else east if that's what brings them to the north and the south.
-fn turns_to_position(square: Square, walls: HeadWalls) -> Turns {
+// to face north, or else east if that's what brings them to the north and the south. That doubles
+// the positions, so it's only done for a list that needs the walls.
+fn turns_to_position(known: Repertoire, square: Square, walls: HeadWalls) -> Turns {
   to_north = square.spot(:boy_1).facing.turns_to(:north)
-  if walls.turned(to_north) is :north_and_south { to_north } else { (to_north + 1) % 4 }
+  if walls.turned(to_north) is :north_and_south or not known.needs_walls() { return to_north }
+  (to_north + 1) % 4
 }
 
 // The hands that the call before started with make no difference, so only the last are kept.
-fn position_of(square: Square, walls: HeadWalls, used: [Hands; 8]) -> Position {
+fn position_of(known: Repertoire, square: Square, walls: HeadWalls, used: [Hands; 8]) -> Position {
   var last_only = used
   for at in 0..8 { last_only[at].first = none }
-  Position { square: square.turned(turns_to_position(square, walls)), used: last_only }
+  Position { square: square.turned(turns_to_position(known, square, walls)), used: last_only }
 }
 
 // A call that can be danced from some square. `choice` is its index in `Repertoire.choices`.
@@ -55,15 +57,15 @@ fn leads_from(square: Square, known: Repertoire, is_last: Bool) -> List<Lead> {
 
   var leads = List<Lead>()
   for index, choice in known.choices(is_last) {
-    invariant are_leads(square, known.choices(is_last), is_last, index, leads)
+    invariant are_leads(square, known, is_last, index, leads)
 
     :danced(step) = dance.perform(square, :north_and_south, choice.cue) else continue
     if is_last and ending.judge(step.after) is not :resolved { continue }
     proof ending.turning_resolves_nothing(
       step.after,
-      turns_to_position(step.after, :north_and_south),
+      turns_to_position(known, step.after, :north_and_south),
     )
-    to = position_of(step.after, :north_and_south, step.hands)
+    to = position_of(known, step.after, :north_and_south, step.hands)
     leads.push(Lead { choice: index, hands: step.hands, to })
   }
 
@@ -146,11 +148,17 @@ pub fn Finder.find(edit self, walked: Walk) -> List<GetOut> {
 
   used = walked.steps.last()?.hands else [Hands {}; 8]
   walls = HeadWalls.of(walked.start)
-  from = position_of(walked.square_after(walked.steps.size), walls, used)
+  from = position_of(@known, walked.square_after(walked.steps.size), walls, used)
   prove every calls: GetOut {
     is_get_out(@known, walked, calls) == gets_out(@known, from, calls)
   } by {
-    a_position_has_all_that_matters(walked.square_after(walked.steps.size), walls, used, calls)
+    a_position_has_all_that_matters(
+      @known,
+      walked.square_after(walked.steps.size),
+      walls,
+      used,
+      calls,
+    )
   }
 
   for length in 1..@limit + 1 {

@@ -57,6 +57,19 @@ test "a get-out goes by the head positions, wherever boy 1 has got to" {
   expect get_outs("{around},Heads Ladies Chain", list) == ["New Sides Ladies Chain"]
 }
 
+test "so it does when only a finishing call names the new heads or sides" {
+  sequence = "Heads Lead Right,Circle to a Line,Allemande Left,Heads Half Sashay,Face Left"
+  list = "Face Right,last: New Heads Half Sashay,last: New Sides Half Sashay"
+  expect get_outs(sequence, list) == ["Face Right,New Sides Half Sashay"]
+}
+
+test "a list that names neither has one position for a square, however it lies" {
+  known = repertoire.read("Heads Ladies Chain\nlast: Promenade", mainstream())
+  square = Square.squared_set().turned(each(0..4))
+  expect position_of(known, square, each(HeadWalls.all), [Hands {}; 8]).square
+    == Square.squared_set()
+}
+
 // Calls to go with the example library's: one that's ambiguous, and one that collides.
 const misfits = """
   call Muddle

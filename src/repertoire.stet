@@ -15,6 +15,11 @@ pub fn Repertoire.choices(self, is_last: Bool) -> [Choice] {
   if is_last and not @finishing.is_empty() { @finishing } else { @plain }
 }
 
+pub fn Repertoire.needs_walls(self) -> Bool {
+  @plain.any(choice => choice.cue.needs_walls())
+    or @finishing.any(choice => choice.cue.needs_walls())
+}
+
 // Tells whether the call means the same when it's written in a sequence.
 pub spec fn Choice.is_understood(self, library: Library) -> Bool {
   cue.understand(@spoken, library) returns _ and cue.understand(@spoken, library) == @cue

@@ -6,12 +6,12 @@ spec fn gets_out(known: Repertoire, from: Position, calls: [Choice]) -> Bool {
 }
 
 // Tells whether dancing the call from the square has the lead's hands and ending.
-spec fn is_lead(square: Square, choice: Choice, lead: Lead) -> Bool {
+spec fn is_lead(known: Repertoire, square: Square, choice: Choice, lead: Lead) -> Bool {
   opaque
   dance.perform(square, :north_and_south, choice.cue) returns _
     and dance.perform(square, :north_and_south, choice.cue) is :danced(step)
     and lead.hands == step.hands
-    and lead.to == position_of(step.after, :north_and_south, step.hands)
+    and lead.to == position_of(known, step.after, :north_and_south, step.hands)
 }
 
 spec fn can_lead(square: Square, choice: Choice, is_last: Bool) -> Bool {
@@ -23,14 +23,15 @@ spec fn can_lead(square: Square, choice: Choice, is_last: Bool) -> Bool {
 // Tells whether these are the leads of the first `count` choices.
 spec fn are_leads(
   square: Square,
-  choices: [Choice],
+  known: Repertoire,
   is_last: Bool,
   count: Int,
   leads: [Lead],
 ) -> Bool {
+  choices = known.choices(is_last)
   (every lead in leads {
     0 <= lead.choice < choices.size
-      and is_lead(square, choices[lead.choice], lead)
+      and is_lead(known, square, choices[lead.choice], lead)
       and if is_last { ending.is_resolved(lead.to.square) }
   })
     and every index in 0..choices.size {
@@ -42,7 +43,7 @@ spec fn are_leads(
 
 spec fn are_all_leads(square: Square, known: Repertoire, is_last: Bool, leads: [Lead]) -> Bool {
   opaque
-  are_leads(square, known.choices(is_last), is_last, known.choices(is_last).size, leads)
+  are_leads(square, known, is_last, known.choices(is_last).size, leads)
 }
 
 spec fn is_dead_end(known: Repertoire, from: Position, length: Int) -> Bool {
@@ -74,16 +75,17 @@ proof fn turning_changes_no_get_out(
 }
 
 proof fn a_position_has_all_that_matters(
+  known: Repertoire,
   square: Square,
   walls: HeadWalls,
   used: [Hands; 8],
   calls: [Choice],
 ) {
-  spec position = position_of(square, walls, used)
+  spec position = position_of(known, square, walls, used)
   claim leads_home(position.square, :north_and_south, position.used, calls)
     == leads_home(square, walls, used, calls)
 
-  turns = turns_to_position(square, walls)
+  turns = turns_to_position(known, square, walls)
   if leads_home(square, walls, used, calls) {
     turning_changes_no_get_out(square, walls, used, position.used, calls, turns)
   }
@@ -97,7 +99,7 @@ proof fn a_position_has_all_that_matters(
 
 // A get-out is a lead, and then a get-out from where that ends.
 proof fn one_call_at_a_time(known: Repertoire, from: Position, lead: Lead, calls: [Choice]) {
-  require calls.size > 0, is_lead(from.square, calls[0], lead)
+  require calls.size > 0, is_lead(known, from.square, calls[0], lead)
   claim gets_out(known, from, calls)
     == (known.choices(calls.size == 1).has(calls[0])
       and not reuses_a_hand(from, lead)
@@ -108,7 +110,7 @@ proof fn one_call_at_a_time(known: Repertoire, from: Position, lead: Lead, calls
       })
 
   if dance.perform(from.square, :north_and_south, calls[0].cue) is :danced(step) {
-    a_position_has_all_that_matters(step.after, :north_and_south, step.hands, calls[1..])
+    a_position_has_all_that_matters(known, step.after, :north_and_south, step.hands, calls[1..])
   }
 }
 
