@@ -211,10 +211,9 @@ fn dance_in_the_middle(before: Square, named: [Dancer], cue: Cue) -> Outcome? {
   :danced(Step { ..step, after })
 }
 
-fn dance_as_it_lies(before: Square, walls: HeadWalls, cue: Cue) -> Outcome {
-  claim is_due_as_it_lies(before, designator.named(cue.designators, before, walls), cue, result)
+fn dance_as_it_lies(before: Square, named: [Dancer], cue: Cue) -> Outcome {
+  claim is_due_as_it_lies(before, named, cue, result)
 
-  named = designator.named(cue.designators, before, walls)
   if named.is_empty() { return :refused(:nobody) }
 
   in_place = dance_in_place(before, named, cue)
@@ -230,21 +229,25 @@ pub fn Outcome.turned(self, turns: Turns) -> Outcome {
   :danced(Step { after: step.after.turned(turns), hands: step.hands })
 }
 
+// Returns the dancers whom the call is for. They're picked with the square turned as in `perform`.
+fn called_on(before: Square, walls: HeadWalls, cue: Cue) -> List<Dancer> {
+  to_north = before.spot(:boy_1).facing.turns_to(:north)
+  designator.named(cue.designators, before.turned(to_north), walls.turned(to_north))
+}
+
 // Every call is worked out with the square turned so that boy 1 faces north. So whatever the
 // matching and the breathing do, the way that the square lies in the hall can't affect them.
 pub fn perform(before: Square, walls: HeadWalls, cue: Cue) -> Outcome {
   // The call is danced, impossible or ambiguous just as the rules in rules/dance.stet say.
   spec to_north = before.spot(:boy_1).facing.turns_to(:north)
-  spec upright = before.turned(to_north)
   claim is_due_as_it_lies(
-    upright,
-    designator.named(cue.designators, upright, walls.turned(to_north)),
+    before.turned(to_north),
+    called_on(before, walls, cue),
     cue,
     result.turned(to_north),
   )
 
   facing = before.spot(:boy_1).facing
-  turns = facing.turns_to(:north)
-  dance_as_it_lies(before.turned(turns), walls.turned(turns), cue)
+  dance_as_it_lies(before.turned(facing.turns_to(:north)), called_on(before, walls, cue), cue)
     .turned(Facing.north.turns_to(facing))
 }

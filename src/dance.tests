@@ -284,7 +284,8 @@ test "real calls keep the square symmetric and compact, and work alike in every 
       walls = HeadWalls.north_and_south.turned(turns)
 
       // This would hold trivially of `perform`, which always turns the square the same way first.
-      match (dance_as_it_lies(turned, walls, spoken), perform(turned, walls, spoken)) {
+      named = designator.named(spoken.designators, turned, walls)
+      match (dance_as_it_lies(turned, named, spoken), perform(turned, walls, spoken)) {
         (:refused(:ambiguous(_, _)), other) => expect other is :refused(:ambiguous(_, _))
         (one, other) => expect one == other
       }

@@ -1,4 +1,6 @@
 // The words that say who is to dance a call, as in "Heads Square Thru".
+part proofs/designator
+
 import ./floor { Point, Turns }
 import ./square { Dancer, Square }
 

@@ -148,17 +148,14 @@ pub fn Finder.find(edit self, walked: Walk) -> List<GetOut> {
 
   used = walked.steps.last()?.hands else [Hands {}; 8]
   walls = HeadWalls.of(walked.start)
-  from = position_of(@known, walked.square_after(walked.steps.size), walls, used)
+  last = walked.square_after(walked.steps.size)
+  from = position_of(@known, last, walls, used)
   prove every calls: GetOut {
     is_get_out(@known, walked, calls) == gets_out(@known, from, calls)
   } by {
-    a_position_has_all_that_matters(
-      @known,
-      walked.square_after(walked.steps.size),
-      walls,
-      used,
-      calls,
-    )
+    if are_listed(@known, calls) {
+      a_position_has_all_that_matters(@known, last, walls, used, calls)
+    }
   }
 
   for length in 1..@limit + 1 {

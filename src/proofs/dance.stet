@@ -1,5 +1,24 @@
-// Turning the whole square doesn't change a call.
+// Turning the whole square doesn't change a call, and the head walls matter only to the new heads
+// and sides.
 part of dance
+
+proof fn turning_calls_on_the_same_dancers(
+  before: Square,
+  walls: HeadWalls,
+  cue: Cue,
+  turns: Turns,
+) {
+  require called_on(before, walls, cue) returns _
+  claim called_on(before.turned(turns), walls.turned(turns), cue) returns _
+  claim identical(
+    called_on(before.turned(turns), walls.turned(turns), cue),
+    called_on(before, walls, cue),
+  )
+
+  to_north = before.turned(turns).spot(:boy_1).facing.turns_to(:north)
+  square.turns_add_up(before, turns, to_north)
+  prove walls.turned(turns).turned(to_north) == walls.turned((turns + to_north) % 4)
+}
 
 pub proof fn turning_changes_no_call(before: Square, walls: HeadWalls, cue: Cue, turns: Turns) {
   require perform(before, walls, cue) returns _,
@@ -14,8 +33,9 @@ pub proof fn turning_changes_no_call(before: Square, walls: HeadWalls, cue: Cue,
 
   // Both calls are worked out on the very same square.
   square.turns_add_up(before, turns, turned_facing.turns_to(:north))
-  to_north = facing.turns_to(:north)
-  if dance_as_it_lies(before.turned(to_north), walls.turned(to_north), cue) is :danced(step) {
+  turning_calls_on_the_same_dancers(before, walls, cue, turns)
+  named = called_on(before, walls, cue)
+  if dance_as_it_lies(before.turned(facing.turns_to(:north)), named, cue) is :danced(step) {
     square.turns_add_up(step.after, Facing.north.turns_to(facing), turns)
   }
 }
@@ -26,4 +46,24 @@ pub proof fn turning_stalls_no_call(before: Square, walls: HeadWalls, cue: Cue, 
 
   turned_facing = before.turned(turns).spot(:boy_1).facing
   square.turns_add_up(before, turns, turned_facing.turns_to(:north))
+  turning_calls_on_the_same_dancers(before, walls, cue, turns)
+}
+
+pub proof fn the_walls_change_no_other_call(
+  before: Square,
+  walls: HeadWalls,
+  other: HeadWalls,
+  cue: Cue,
+) {
+  require not cue.needs_walls(), perform(before, walls, cue) returns _
+  claim perform(before, other, cue) returns _
+  claim perform(before, other, cue) == perform(before, walls, cue)
+
+  to_north = before.spot(:boy_1).facing.turns_to(:north)
+  designator.the_walls_matter_to_no_other_words(
+    cue.designators,
+    before.turned(to_north),
+    walls.turned(to_north),
+    other.turned(to_north),
+  )
 }

@@ -74,6 +74,26 @@ proof fn turning_changes_no_get_out(
   }
 }
 
+proof fn the_walls_change_no_other_get_out(
+  square: Square,
+  walls: HeadWalls,
+  other: HeadWalls,
+  used: [Hands; 8],
+  calls: [Choice],
+) {
+  require leads_home(square, walls, used, calls), every call in calls { not call.cue.needs_walls() }
+  claim leads_home(square, other, used, calls)
+
+  if calls.size > 0 and dance.perform(square, walls, calls[0].cue) is :danced(step) {
+    dance.the_walls_change_no_other_call(square, walls, other, calls[0].cue)
+    the_walls_change_no_other_get_out(step.after, walls, other, step.hands, calls[1..])
+  }
+}
+
+spec fn are_known(known: Repertoire, calls: [Choice]) -> Bool {
+  every call in calls { known.plain.has(call) or known.finishing.has(call) }
+}
+
 proof fn a_position_has_all_that_matters(
   known: Repertoire,
   square: Square,
@@ -82,18 +102,39 @@ proof fn a_position_has_all_that_matters(
   calls: [Choice],
 ) {
   spec position = position_of(known, square, walls, used)
+
+  require are_known(known, calls)
+
   claim leads_home(position.square, :north_and_south, position.used, calls)
     == leads_home(square, walls, used, calls)
 
   turns = turns_to_position(known, square, walls)
   if leads_home(square, walls, used, calls) {
     turning_changes_no_get_out(square, walls, used, position.used, calls, turns)
+    if not known.needs_walls() {
+      the_walls_change_no_other_get_out(
+        position.square,
+        walls.turned(turns),
+        :north_and_south,
+        position.used,
+        calls,
+      )
+    }
   }
 
   if leads_home(position.square, :north_and_south, position.used, calls) {
     back = (4 - turns) % 4
     turning_changes_no_get_out(position.square, :north_and_south, position.used, used, calls, back)
     prove identical(position.square.turned(back), square)
+    if not known.needs_walls() {
+      the_walls_change_no_other_get_out(
+        square,
+        HeadWalls.north_and_south.turned(back),
+        walls,
+        used,
+        calls,
+      )
+    }
   }
 }
 
@@ -109,7 +150,8 @@ proof fn one_call_at_a_time(known: Repertoire, from: Position, lead: Lead, calls
         gets_out(known, lead.to, calls[1..])
       })
 
-  if dance.perform(from.square, :north_and_south, calls[0].cue) is :danced(step) {
+  if are_known(known, calls[1..])
+      and dance.perform(from.square, :north_and_south, calls[0].cue) is :danced(step) {
     a_position_has_all_that_matters(known, step.after, :north_and_south, step.hands, calls[1..])
   }
 }
