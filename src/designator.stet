@@ -1,5 +1,5 @@
 // The words that say who is to dance a call, as in "Heads Square Thru".
-part proofs/designator
+part rules/designator, proofs/designator
 
 import ./floor { Point, Turns }
 import ./square { Dancer, Square }

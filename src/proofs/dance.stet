@@ -67,3 +67,27 @@ pub proof fn the_walls_change_no_other_call(
     other.turned(to_north),
   )
 }
+
+pub proof fn the_new_heads_are_at_the_head_positions(before: Square, cue: Cue, dancer: Dancer) {
+  require called_on(before, HeadWalls.of(Square.squared_set()), cue) returns _
+
+  spec is_called = called_on(before, HeadWalls.of(Square.squared_set()), cue).has(dancer)
+
+  claim if cue.designators is [:new_heads] { is_called == designator.is_a_new_head(dancer, before) }
+  claim if cue.designators is [:new_sides] { is_called == designator.is_a_new_side(dancer, before) }
+
+  // No other word brings in anybody else.
+  claim if is_called and cue.designators.has(:new_heads) {
+    designator.is_a_new_head(dancer, before)
+  }
+
+  claim if is_called and cue.designators.has(:new_sides) {
+    designator.is_a_new_side(dancer, before)
+  }
+
+  designator.turning_keeps_the_new_heads(
+    before,
+    before.spot(:boy_1).facing.turns_to(:north),
+    dancer,
+  )
+}
