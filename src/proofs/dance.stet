@@ -46,7 +46,6 @@ pub proof fn turning_stalls_no_call(before: Square, walls: HeadWalls, cue: Cue, 
 
   turned_facing = before.turned(turns).spot(:boy_1).facing
   square.turns_add_up(before, turns, turned_facing.turns_to(:north))
-  turning_calls_on_the_same_dancers(before, walls, cue, turns)
 }
 
 pub proof fn the_walls_change_no_other_call(

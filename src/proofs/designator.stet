@@ -19,27 +19,10 @@ pub proof fn the_walls_matter_to_no_other_words(
   )
 }
 
-proof fn spots_turn_with_the_walls(at: Point, turns: Turns) {
-  claim HeadWalls.north_and_south.turned(turns).have_a_spot(at.turned(turns))
-    == is_a_head_position(at)
-  claim HeadWalls.all.any(walls => walls.have_a_spot(at.turned(turns)))
-    == (is_a_head_position(at) or is_a_side_position(at))
-}
-
 pub proof fn turning_keeps_the_new_heads(square: Square, turns: Turns, dancer: Dancer) {
   spec walls = HeadWalls.north_and_south.turned(turns)
   claim Designator.new_heads.names(dancer, square.turned(turns), walls)
     == is_a_new_head(dancer, square)
   claim Designator.new_sides.names(dancer, square.turned(turns), walls)
     == is_a_new_side(dancer, square)
-
-  spots_turn_with_the_walls(square.spot(dancer).at, turns)
-  prove every i in 0..8 {
-    HeadWalls.all.any(either => either.have_a_spot(square.turned(turns).spots[i].at))
-      == (is_a_head_position(square.spots[i].at) or is_a_side_position(square.spots[i].at))
-  } by {
-    spots_turn_with_the_walls(square.spots[i].at, turns)
-  }
-
-  prove is_squared(square.turned(turns)) == is_a_squared_set(square)
 }
