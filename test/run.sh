@@ -83,3 +83,26 @@ started=$(date +%s)
 printf 'sequence\nHeads Square Thru\n' | expect_exit 1 "$examples/calls.txt" --get-out hopeless --within 12
 expect_line '  no get-out within 12 calls'
 [ $(($(date +%s) - started)) -le 10 ] || { echo "the search took over 10 seconds"; exit 1; }
+
+# The same with the new heads and sides, which double the squares.
+printf 'Four Ladies Chain 3/4\nNew Heads Square Thru\nNew Sides Lead Right\n' >> hopeless
+started=$(date +%s)
+printf 'sequence\nHeads Square Thru\n' | expect_exit 1 "$examples/calls.txt" --get-out hopeless --within 12
+expect_line '  no get-out within 12 calls'
+[ $(($(date +%s) - started)) -le 20 ] || { echo "the search took over 20 seconds"; exit 1; }
+
+# Get-outs that have to name the new heads or sides resolve their sequences too.
+grep -vE '^(Heads|Sides) ' "$examples/get-outs.txt" > new_list
+printf 'New Heads Square Thru\nNew Sides Square Thru\n' >> new_list
+awk '/^[A-Z]/ { calls[n++] = $0 } END { for (i = 0; i < n; i++) for (j = 0; j < n; j++)
+  print "sequence\nHeads Square Thru\n" calls[i] "\n" calls[j] "\nAllemande Left\nHead Ladies Chain" }' \
+  new_list > lost
+expect_exit 1 "$examples/calls.txt" lost --get-out new_list
+offered=$(grep -c '^  get-out' out)
+grep -q '^    New Heads' out && grep -q '^    New Sides' out || { echo "one is never used"; exit 1; }
+awk 'NR == FNR { lines[FNR] = $0; next }
+  /^Sequence/ { at = $4 + 0 }
+  /^  get-out/ { for (i = 0; i < 6; i++) print lines[at + i] }
+  /^    [A-Z]/' lost out > found
+expect_exit 1 "$examples/calls.txt" found
+[ "$(grep -c '): resolves' out)" = "$offered" ] || { echo "not all $offered resolve"; exit 1; }
