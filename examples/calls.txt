@@ -325,6 +325,8 @@ call Four Ladies Chain 3/4
   hands right then left for a d e h
 
 # Getting home. Each of these ends in a squared set, with each boy beside the girl he meets.
+# Nobody is walked back to their own spot, even by Promenade Home, and the new heads are whoever
+# these pictures leave at the head positions.
 
 call Allemande Left
   from  av bv / c> . . d< / e> . . f< / g^ h^
