@@ -1,14 +1,20 @@
 // Dances the calls of the example library. The endings come from what each call means to a dancer.
+import random { Rng }
 import ./drawn { drawn }
+import ./floor { Point }
 import ./mainstream { called, mainstream }
-import ./square { Square }
-import ./walk
+import ./square { Dancer, Square }
+import ./walk { Walk }
+
+// Walks calls that have commas between them.
+fn walked(from: Square, calls: Str) -> Walk {
+  walk.walk(from, mainstream(), calls.split(',').map(call => copy call))
+}
 
 // Dances calls that have commas between them, in each rotation of the square.
 fn expect_ending(from: Str, calls: Str, to: Str) {
   turns = each(0..4)
-  result =
-    walk.walk(drawn(from).turned(turns), mainstream(), calls.split(',').map(call => copy call))
+  result = walked(drawn(from).turned(turns), calls)
   expect result.verdict is :finished(_)
   expect result.square_after(result.steps.size) == drawn(to).turned(turns)
 }
@@ -162,6 +168,100 @@ test "calls that mean the same end alike" {
   expect square_after("{start},{one}") == square_after("{start},{other}")
 }
 
+// The calls that may start either from facing couples or from a right-hand wave.
+const from_either: List<Text> = [
+  "Pass Thru",
+  "Turn Thru",
+  "Right and Left Thru",
+  "Swing Thru",
+  "Spin the Top",
+]
+
+// Formations with facing couples, and the word for those couples.
+const facing: List<(Text, Text)> = [
+  (lines, "All"),
+  (lines, "Centers"),
+  (eight_chain, "All"),
+  (eight_chain, "Heads"),
+  (double_pass_thru, "Centers"),
+]
+
+test "stepping to a wave first changes no ending" {
+  (from, who) = facing[each(0..facing.size)]
+  call = from_either[each(0..from_either.size)]
+  direct = walked(drawn(from), "{who} {call}")
+  stepped = walked(drawn(from), "{who} Step to a Wave,{who} {call}")
+  expect direct.verdict is :finished(_) and stepped.verdict is :finished(_)
+  expect stepped.square_after(2) == direct.square_after(1)
+}
+
+test "of those calls, only Swing Thru starts from a left-hand wave" {
+  call = from_either[each(0..from_either.size)]
+  expect (walked(drawn(left_waves), call).verdict is :finished(_)) == (call == "Swing Thru")
+}
+
+// Returns the formation with any dancers on its spots, lying any way.
+fn shuffled(edit rng: Rng, formation: Str) -> Square {
+  var spots = drawn(formation).turned(rng.below(4)).spots
+  rng.shuffle(edit spots)
+  Square.of(spots) else panic("the spots are the same")
+}
+
+fn counterclockwise(square: Square) -> List<Dancer> {
+  Dancer.all.sorted_by(dancer => F64(square.spot(dancer).at.y).atan2(F64(square.spot(dancer).at.x)))
+}
+
+// Checks that the call is danced just if each boy has a girl. If so, it has to end in a squared
+// set, with each beside his girl and the boys in the same order. Returns whether it was danced.
+fn gets_home(before: Square, call: Str, girl_of: fn(Dancer) -> Dancer?) -> Bool {
+  var couples = List<Dancer>()
+  for boy in counterclockwise(before).filter(dancer => dancer.part is :boy) {
+    if girl_of(boy) is some(girl) and girl.part is :girl { couples.extend([boy, girl]) }
+  }
+
+  result = walked(before, call)
+  expect (result.verdict is :finished(_)) == (couples.size == 8)
+  [step] = result.steps else return false
+  expect any turns in 0..4 {
+    every at in 0..8 {
+      step.after.spot(couples[at]) == drawn(home).turned(turns).spots[at]
+    }
+  }
+
+  true
+}
+
+test "from lines facing out, Allemande Left gives each boy the next girl counterclockwise" {
+  var rng = random.new(1), danced = 0
+  for _ in 0..1000 {
+    before = shuffled(edit rng, "B4^ G4^ B3^ G3^ / G1v B1v G2v B2v")
+    ring = counterclockwise(before)
+    if gets_home(before, "Allemande Left", boy => ring[(try ring.find(boy) + 1) % 8]) {
+      danced += 1
+    }
+  }
+
+  expect danced >= 20
+}
+
+test "from waves, Right and Left Grand gives each center boy the girl at his right hand" {
+  var rng = random.new(1), danced = 0
+  for _ in 0..1000 {
+    before = shuffled(edit rng, right_waves)
+    is_danced = gets_home(before, "Right and Left Grand", boy => {
+      spot = before.spot(boy)
+      if spot.at.x.abs() + spot.at.y.abs() > 2 { return none }
+      at_right = spot.at.plus(Point { x: 2, y: 0 }.turned(Int(spot.facing)))
+      Dancer.all.first_where(dancer => before.spot(dancer).at == at_right)
+    })
+
+    if is_danced { danced += 1 }
+    expect walked(shuffled(edit rng, left_waves), "Right and Left Grand").verdict is :stopped(_)
+  }
+
+  expect danced >= 10
+}
+
 // Lists how many half steps the dancers stand from the middle, whichever way the square lies.
 fn floor_plan(square: Square) -> Text {
   plans = [square, square.turned(1)].map(lying => {
@@ -188,9 +288,9 @@ test "whatever the heads do between the sides, the square is in a formation that
   var seen = Set.of(reached.map(square => square.spots)), plans = Set<Text>()
   while at < reached.size {
     for call in spoken {
-      walked = walk.walk(reached[at], calls, [call])
-      expect walked.verdict is not :stopped(:collision(_))
-      [step] = walked.steps else continue
+      result = walk.walk(reached[at], calls, [call])
+      expect result.verdict is not :stopped(:collision(_))
+      [step] = result.steps else continue
       if seen.add(step.after.spots) { reached.push(step.after) }
       plans.add(floor_plan(step.after))
     }
