@@ -21,7 +21,9 @@ None.
 - A sequence needn't end at home. Any formation will do, in any rotation.
 - Couples on one line through the middle aren't in order, whether they stand one behind another or side by side. So a sequence that ends in a double pass thru formation or one long line never resolves.
 - "Twice running" means in two calls in a row, so standing out a call frees a hand.
-- A hand that's still held isn't used again. So in the example library, Swing Thru and Spin the Top from a wave start with no hand, and either may follow Touch 1/4.
+- A hand that's still held isn't used again. So in the example library, a call from a wave starts with no hand, and may follow Touch 1/4.
+- In the example library, Pass Thru, Turn Thru, Right and Left Thru, Swing Thru and Spin the Top end alike from facing couples and from the right-hand wave that those step to. Only Swing Thru starts from a left-hand wave too. Other calls for facing dancers, such as Square Thru, don't start from a wave.
+- Its Right and Left Grand also starts from parallel right-hand waves with the boys in the middle, and each boy ends beside the girl whose right hand he held. Its Allemande Left also starts from lines facing out where boys and girls alternate around the square, and each boy ends beside the next girl counterclockwise. Both end in a squared set, with the boys in the same order.
 - The outsides don't adjust when they turn, since only a group that changes shape makes the square breathe. So the outsides of a quarter tag who turn to face along the wave aren't the points of diamonds, which stand a step apart.
 - From a squared set, if a call is for four dancers who face each other across it, usually the heads or the sides, and its pictures give them no way to dance where they stand, they step into the middle for it. They step back out if they end in the middle box, facing toward or away from where they came from, with the other four still at the sides.
 - The square always closes up, so a `from` picture that needs a wholly empty row or column between dancers never fits.

@@ -1,7 +1,7 @@
 # A library to start from, with common calls from their usual formations.
 #
 # Only a hand that's newly taken is listed. So Trade and Hinge, which use a hand that's already
-# held, list none, and from a wave, Swing Thru and Spin the Top start with none.
+# held, list none, and a call from a wave starts with none.
 
 # One dancer
 
@@ -25,6 +25,9 @@ call Dosado
 
 call Pass Thru
   from  bv / a^
+  to    a^ / bv
+
+  from  a^ bv
   to    a^ / bv
 
 call Star Thru
@@ -130,6 +133,10 @@ call Right and Left Thru
         d^ c^
   hands right then left
 
+  from  a^ cv b^ dv
+  to    bv av / d^ c^
+  hands none then left
+
 call Ladies Chain, Two Ladies Chain
   from  cv dv / a^ b^
   to    bv dv / a^ c^
@@ -203,6 +210,11 @@ call Spin the Top
   from  a^ bv c^ dv
   to    b> / a< / d> / c<
   hands none then left for a d
+
+  from  bv dv / a^ c^
+  to    b> / a< / d> / c<
+  hands right then left for a d
+  hands right then none for b c
 
 call Recycle
   from  a^ bv c^ dv
@@ -349,11 +361,26 @@ call Allemande Left
   boys b d e g
   hand left
 
+  from  a^ b^ c^ d^ / ev fv gv hv
+  to    bv cv / a> . . d< / e> . . h< / f^ g^
+  boys a c f h
+  hand left
+
+  from  a^ b^ c^ d^ / ev fv gv hv
+  to    cv dv / b> . . h< / a> . . g< / e^ f^
+  boys b d e g
+  hand left
+
 call Right and Left Grand
   from  av bv / c> . . d< / e> . . f< / g^ h^
   to    hv gv / f> . . e< / d> . . c< / b^ a^
   boys b c f g
   hands right then left then right then left
+
+  from  a^ bv c^ dv / e^ fv g^ hv
+  to    ev fv / g> . . a< / h> . . b< / c^ d^
+  boys b c f g
+  hands none then left
 
 call Promenade, Promenade Home
   from  av bv / c> . . d< / e> . . f< / g^ h^

@@ -182,7 +182,7 @@ const facing: List<(Text, Text)> = [
   (lines, "All"),
   (lines, "Centers"),
   (eight_chain, "All"),
-  (eight_chain, "Heads"),
+  ("B4> G3v B3v G2< / G4> B1^ G1^ B2<", "Heads"),
   (double_pass_thru, "Centers"),
 ]
 

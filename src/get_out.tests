@@ -42,9 +42,19 @@ test "a call that only frees a hand may be needed" {
 }
 
 test "a get-out may follow Touch 1/4 with a call that keeps the hand" {
-  waves = "Heads Square Thru,Touch 1/4"
+  waves = "Heads Square Thru,Right and Left Thru,Touch 1/4"
   expect get_outs(waves, "Swing Thru,Boys Run,Slide Thru,last: Allemande Left")
-    == ["Swing Thru,Swing Thru,Boys Run,Slide Thru,Allemande Left"]
+    == ["Swing Thru,Swing Thru,Boys Run,Slide Thru,Slide Thru,Slide Thru,Allemande Left"]
+}
+
+test "a get-out may end from lines facing out, or from waves" {
+  expect get_outs("Heads Square Thru,Touch 1/4", "Boys Run,Slide Thru,last: Allemande Left")
+    == ["Boys Run,Allemande Left"]
+  waves = "Heads Square Thru,Swing Thru"
+  expect get_outs(waves, "Girls Circulate,Boys Trade,last: Right and Left Grand") == [
+    "Girls Circulate,Boys Trade,Right and Left Grand",
+    "Boys Trade,Girls Circulate,Right and Left Grand",
+  ]
 }
 
 test "a get-out goes by the head positions, wherever boy 1 has got to" {

@@ -348,11 +348,121 @@ test "a get-out can't send control characters to the terminal" with scenarios {
   })
 }
 
-// The owner's cases for get-outs. Apart from Muddle, their calls are the example library's.
+// The calls that came with the owner's cases for get-outs. They have fewer starts than the example
+// library's, and so allow fewer get-outs.
+const get_out_calls = """
+  call Square Thru 4, Square Thru
+    from  cv dv / a^ b^
+    to    c< d> / a< b>
+    hands right then left then right then left
+  call Lead Right
+    from  cv dv / a^ b^
+    to    c< a> / d< b>
+  call Circle to a Line
+    from  av bv / c^ d^ / ev fv / g^ h^
+    to    av bv dv cv / f^ e^ g^ h^
+  call Veer Left
+    from  cv dv / a^ b^
+    to    a^ b^ cv dv
+  call Pass Thru
+    from  bv / a^
+    to    a^ / bv
+  call Allemande Left
+    from  av bv / c> . . d< / e> . . f< / g^ h^
+    to    av bv / c> . . d< / e> . . f< / g^ h^
+    boys b c f g
+    hand left
+    from  a> b< c> d< / e> f< g> h<
+    to    bv cv / a> . . d< / e> . . h< / f^ g^
+    boys a c f h
+    hand left
+    from  a< b> c< d> / e< f> g< h>
+    to    av bv / e> . . c< / f> . . d< / g^ h^
+    boys b d e g
+    hand left
+    from  av bv cv dv / e^ f^ g^ h^
+    to    cv dv / b> . . h< / a> . . g< / e^ f^
+    boys b d e g
+    hand left
+  call Slide Thru
+    from  bv / a^
+    to    a> / b>
+    boys a
+    girls b
+    from  bv / a^
+    to    a> / b<
+    boys a b
+    from  bv / a^
+    to    a< / b>
+    girls a b
+  call Trade
+    from  a^ b^
+    to    bv av
+    from  a^ . b^
+    to    bv . av
+    from  a^ . . b^
+    to    bv . . av
+    from  a^ bv
+    to    b^ av
+    mirror
+    from  a^ . bv
+    to    b^ . av
+    mirror
+    from  a^ . . bv
+    to    b^ . . av
+    mirror
+  call Partner Trade
+    from  a^ b^
+    to    bv av
+  call Bend the Line
+    from  a^ b^ c^ d^
+    to    a> d< / b> c<
+    from  a^ b^ cv dv
+    to    a> c< / b> d<
+    mirror
+  call California Twirl
+    from  a^ b^
+    to    bv av
+    boys a
+    girls b
+    hand right for a
+    hand left for b
+  call Square Thru 3
+    from  cv dv / a^ b^
+    to    d^ c^ / bv av
+    hands right then left then right
+  call Right and Left Thru
+    from  cv dv
+          a^ b^
+    to    bv av
+          d^ c^
+    hands right then left
+  call Star Thru
+    from  bv / a^
+    to    a> / b>
+    boys a
+    girls b
+    hand right for a
+    hand left for b
+  call Ladies Chain, Two Ladies Chain
+    from  cv dv / a^ b^
+    to    bv dv / a^ c^
+    boys a d
+    girls b c
+    hands none then left for a d
+    hands right then left for b c
+  call Muddle
+    from  bv / a^
+    to    a> / b>
+    boys a
+    girls b
+    from  bv / a^
+    to    a^ / bv
+  """
+
 fn expect_get_outs(options: Str, list: Str, input: Str, report: Str) {
-  muddle = "call Muddle\nfrom bv / a^\nto a> / b>\nboys a\ngirls b\nfrom bv / a^\nto a^ / bv"
   with_tool(() => {
-    write_file("calls", "{mainstream.text.utf8_lossy()}\n{muddle}")
+    write_file("calls", get_out_calls)
     write_file("list", list)
     expect run_command("calls --get-out list {options}", input: input)
       == CommandResult { exit_code: 1, stdout: "{report}\n" }
