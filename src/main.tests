@@ -460,9 +460,15 @@ const get_out_calls = """
     to    a^ / bv
   """
 
-fn expect_get_outs(options: Str, list: Str, input: Str, report: Str) {
+fn expect_get_outs(
+  options: Str,
+  list: Str,
+  input: Str,
+  report: Str,
+  calls: [u8] = get_out_calls.bytes,
+) {
   with_tool(() => {
-    write_file("calls", get_out_calls)
+    write_file("calls", calls)
     write_file("list", list)
     expect run_command("calls --get-out list {options}", input: input)
       == CommandResult { exit_code: 1, stdout: "{report}\n" }
@@ -1046,4 +1052,57 @@ test "left-hand waves, and waves with the girls in the middle, stay impossible" 
 
     2 sequences checked, 2 with problems
     """)
+}
+
+test "a twirl isn't reported for the call before it, but the call after it may be" with scenarios {
+  input = """
+    sequence Twirl
+      Heads Star Thru
+      Heads California Twirl
+      Dosado
+      Allemande Left
+    sequence The other way round
+      Heads Pass Thru
+      Heads California Twirl
+      Heads Star Thru
+      Heads Pass Thru
+      Allemande Left
+    """
+  expect_example_report("", input, 1, """
+    Twirl (line 1): resolves
+    The other way round (line 6): resolves, but uses a hand twice running
+      line 9, Heads Star Thru: left hand twice running for G1, G3
+      line 9, Heads Star Thru: right hand twice running for B1, B3
+
+              G1v B1v
+          B4>         G2<
+          G4>         B2<
+              B3^ G3^
+
+    2 sequences checked, 1 with problems
+    """)
+}
+
+test "a get-out may follow Star Thru with a twirl" with scenarios {
+  list = "Heads California Twirl\nDosado\nlast: Allemande Left\n"
+  expect_get_outs(
+    "",
+    list,
+    "sequence Star\n  Heads Star Thru\n",
+    """
+      Star (line 1): doesn't resolve
+        at the end, partners are apart in couples 1, 3
+
+            B4> B1> G1< G2<
+            G4> G3> B3< B2<
+
+        get-out 1:
+          Heads California Twirl
+          Dosado
+          Allemande Left
+
+      1 sequence checked, 1 with problems
+      """,
+    calls: mainstream.text,
+  )
 }
