@@ -1,7 +1,8 @@
 // Dances the calls of the example library. The endings come from what each call means to a dancer.
 import random { Rng }
 import ./drawn { drawn }
-import ./floor { Point }
+import ./floor { Point, Spot }
+import ./hands { Hand }
 import ./mainstream { called, mainstream }
 import ./square { Dancer, Square }
 import ./walk { Walk }
@@ -244,6 +245,10 @@ test "from lines facing out, Allemande Left gives each boy the next girl counter
   expect danced >= 20
 }
 
+fn beside(spot: Spot, hand: Hand) -> Point {
+  spot.at.plus(Point { x: if hand is :right { 2 } else { -2 }, y: 0 }.turned(Int(spot.facing)))
+}
+
 test "from waves, Right and Left Grand gives each center boy the girl at his right hand" {
   var rng = random.new(1), danced = 0
   for _ in 0..1000 {
@@ -251,8 +256,7 @@ test "from waves, Right and Left Grand gives each center boy the girl at his rig
     is_danced = gets_home(before, "Right and Left Grand", boy => {
       spot = before.spot(boy)
       if spot.at.x.abs() + spot.at.y.abs() > 2 { return none }
-      at_right = spot.at.plus(Point { x: 2, y: 0 }.turned(Int(spot.facing)))
-      Dancer.all.first_where(dancer => before.spot(dancer).at == at_right)
+      Dancer.all.first_where(dancer => before.spot(dancer).at == beside(spot, :right))
     })
 
     if is_danced { danced += 1 }
@@ -260,6 +264,23 @@ test "from waves, Right and Left Grand gives each center boy the girl at his rig
   }
 
   expect danced >= 10
+}
+
+test "no call starts by taking the hands that two dancers already hold" {
+  var retaking = List<Text>()
+  for (name, arrangement) in mainstream.arrangements() {
+    for one in arrangement.roles {
+      for other in arrangement.roles {
+        (some(hand), some(other_hand)) = (one.hands.first, other.hands.first) else continue
+        if beside(one.start, hand) == other.start.at
+            and beside(other.start, other_hand) == one.start.at {
+          retaking.push_unique(name)
+        }
+      }
+    }
+  }
+
+  expect retaking == []
 }
 
 // Lists how many half steps the dancers stand from the middle, whichever way the square lies.
