@@ -1,7 +1,7 @@
 # A library to start from, with common calls from their usual formations.
 #
 # Only a hand that's newly taken is listed. So Trade and Hinge, which use a hand that's already
-# held, list none, and a call from a wave starts with none.
+# held, list none, and California Twirl and the calls from a wave start with none.
 
 # One dancer
 
@@ -80,8 +80,8 @@ call California Twirl
   to    bv av
   boys a
   girls b
-  hand right for a
-  hand left for b
+  hands none then right for a
+  hands none then left for b
 
 call Partner Trade
   from  a^ b^
