@@ -1106,3 +1106,39 @@ test "a get-out may follow Star Thru with a twirl" with scenarios {
     calls: mainstream.text,
   )
 }
+
+test "the heads separate whether or not they're named again, and the sides can't for them"
+    with scenarios {
+  input = """
+    sequence Separate
+      Heads Pass Thru
+      Separate Around One to a Line
+      Star Thru
+      Zoom
+      Centers Pass Thru
+      Allemande Left
+    sequence Said again
+      Heads Pass Thru
+      Heads Separate Around One to a Line
+      Star Thru
+      Zoom
+      Centers Pass Thru
+      Allemande Left
+    sequence Wrong four
+      Heads Pass Thru
+      Sides Separate Around One to a Line
+    """
+  expect_example_report("", input, 1, """
+    Separate (line 1): resolves
+    Said again (line 8): resolves
+    Wrong four (line 15): stops at an impossible call
+      line 17, Sides Separate Around One to a Line: impossible: no starting arrangement fits B2, G2, B4, G4
+
+              B1^ G1^
+          B4>         G2<
+          G4>         B2<
+              G3v B3v
+
+    3 sequences checked, 1 with problems
+    """)
+}
