@@ -283,6 +283,28 @@ test "no call starts by taking the hands that two dancers already hold" {
   expect retaking == []
 }
 
+// Such a picture already says what everyone does, so the caller has no need to.
+test "a call that's drawn for all eight can be danced without naming anyone" {
+  var refused = List<Text>()
+  for (name, arrangement) in mainstream.arrangements() {
+    if arrangement.roles.size < 8 { continue }
+
+    var before = [Spot(0, 0, :north); 8], after = [Spot(0, 0, :north); 8]
+    for at, role in arrangement.roles.sorted_by(role => role.part is not some(:boy)) {
+      dancer = [0, 2, 4, 6, 1, 3, 5, 7][at]  // The boys come first.
+      before[dancer] = role.start
+      after[dancer] = role.end
+    }
+
+    match walked(Square.of(before) else panic("the picture's dancers collide"), name).steps {
+      [step] => expect step.after.spots == after
+      else => refused.push(name)
+    }
+  }
+
+  expect refused == []
+}
+
 // Lists how many half steps the dancers stand from the middle, whichever way the square lies.
 fn floor_plan(square: Square) -> Text {
   plans = [square, square.turned(1)].map(lying => {
