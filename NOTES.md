@@ -24,6 +24,7 @@ None.
 - A hand that's still held isn't used again. So in the example library, a call from a wave starts with no hand, and may follow Touch 1/4. California Twirl starts with none too, but it ends with the couple's hands, so a Star Thru after it is reported.
 - In the example library, Pass Thru, Turn Thru, Right and Left Thru, Swing Thru and Spin the Top end alike from facing couples and from the right-hand wave that those step to. Only Swing Thru starts from a left-hand wave too. Other calls for facing dancers, such as Square Thru, don't start from a wave.
 - Its Right and Left Grand also starts from parallel right-hand waves with the boys in the middle, and each boy ends beside the girl whose right hand he held. Its Allemande Left also starts from lines facing out where boys and girls alternate around the square, and each boy ends beside the next girl counterclockwise. Both end in a squared set, with the boys in the same order.
+- Its Separate Around One to a Line ends alike whether or not the four who face out are named. Naming the other four is impossible.
 - The outsides don't adjust when they turn, since only a group that changes shape makes the square breathe. So the outsides of a quarter tag who turn to face along the wave aren't the points of diamonds, which stand a step apart.
 - From a squared set, if a call is for four dancers who face each other across it, usually the heads or the sides, and its pictures give them no way to dance where they stand, they step into the middle for it. They step back out if they end in the middle box, facing toward or away from where they came from, with the other four still at the sides.
 - The square always closes up, so a `from` picture that needs a wholly empty row or column between dancers never fits.

@@ -322,6 +322,10 @@ call Separate Around One to a Line
   to    c> d< / a> b< / g> h< / e> f<
   named a b g h
 
+  # The same, for when those four aren't named again.
+  from  a^ b^ / c> . . d< / e> . . f< / gv hv
+  to    c> d< / a> b< / g> h< / e> f<
+
 call Four Ladies Chain
   from  av bv / c> . . d< / e> . . f< / g^ h^
   to    hv bv / c> . . e< / d> . . f< / g^ a^

@@ -84,11 +84,13 @@ test "Ferris Wheel brings the couples who faced in to the middle" {
 }
 
 test "Separate Around One to a Line ends between the dancers who stood still" {
-  (who, to) = each(
-    ("Heads", "B4> G2< / B1> G1< / G3> B3< / G4> B2<"),
-    ("Sides", "G3v G2v B4v B3v / B1^ B2^ G4^ G1^"),
+  (who, others, to) = each(
+    ("Heads", "Sides", "B4> G2< / B1> G1< / G3> B3< / G4> B2<"),
+    ("Sides", "Heads", "G3v G2v B4v B3v / B1^ B2^ G4^ G1^"),
   )
-  expect_ending(home, "{who} Pass Thru,{who} Separate Around One to a Line", to)
+  expect_ending(home, "{who} Pass Thru,{each(who, "")} Separate Around One to a Line", to)
+  expect called("{who} Pass Thru,{others} Separate Around One to a Line").verdict
+    is :stopped(:no_group(_))
 }
 
 test "Four Ladies Chain takes each girl across, and 3/4 takes her to the boy on her right" {
