@@ -1,5 +1,7 @@
-import random
+import random { Rng }
 import ./drawn { defined, drawn }
+import ./made_up
+import ./designator
 
 // Moves every group that fits, in each rotation of the square.
 fn expect_move(from: Str, definition: Str, to: Str) {
@@ -100,4 +102,93 @@ test "a group in the middle always gets its room, however the others stand aroun
   }
 
   expect tried > 1000
+}
+
+// Returns some groups of a made-up call that share no dancer.
+fn made_up_way(edit rng: Rng, before: Square) -> List<Group> {
+  cue = made_up.cue(edit rng, before, :north_and_south)
+  named = designator.named(cue.designators, before, :north_and_south)
+  var way = List<Group>()
+  for group in groups.find(before, named, cue.call) {
+    if not way.any(other => other.moves.any(one => group.has(one.dancer))) { way.push(group) }
+  }
+
+  way
+}
+
+fn Group.starts(self, before: Square) -> List<Point> {
+  @moves.map(one => before.spot(one.dancer).at)
+}
+
+fn Group.ends(self) -> List<Point> { @moves.map(one => one.to.at) }
+
+fn Group.shifted(self, shift: Point) -> Group {
+  moves = @moves.map(one => Move { ..one, to: Spot { ..one.to, at: one.to.at.plus(shift) } })
+  Group { ..self, moves }
+}
+
+// Returns the group as it would end if its picture were drawn so that one dancer stays put.
+fn Group.around_one(self, edit rng: Rng, before: Square) -> Group {
+  at = rng.below(@moves.size)
+  @shifted(@starts(before)[at].minus(@ends()[at]))
+}
+
+fn twice_the_middle(points: [Point]) -> Point {
+  xs = points.map(point => point.x).sorted()
+  ys = points.map(point => point.y).sorted()
+  Point { x: xs[0] + xs[xs.size - 1], y: ys[0] + ys[ys.size - 1] }
+}
+
+// Returns none if the middle would fall between two half steps.
+fn Group.as_if_centered(self, before: Square) -> Group? {
+  twice = twice_the_middle(@starts(before)).minus(twice_the_middle(@ends()))
+  if twice.x % 2 != 0 or twice.y % 2 != 0 { return none }
+  @shifted(Point { x: twice.x / 2, y: twice.y / 2 })
+}
+
+fn Group.keeps_its_shape(self, before: Square) -> Bool {
+  centered = @as_if_centered(before) else return false
+  Set.of(centered.ends()) == Set.of(@starts(before))
+}
+
+test "a group that changes shape around a dancer who stays put gets its room if a centered one does" {
+  var rng = random.new(1), tried = 0
+  for _ in 0..20_000 {
+    before = made_up.square(edit rng)
+    var centered = List<Group>(), off_center = List<Group>()
+    for group in made_up_way(edit rng, before) {
+      if group.keeps_its_shape(before) {
+        centered.push(group)
+        off_center.push(group)
+      } else if group.as_if_centered(before) is some(middling) {
+        centered.push(middling)
+        off_center.push(group.around_one(edit rng, before))
+      }
+    }
+
+    if off_center == centered or Square.of(move(before, centered)) is none { continue }
+    expect square.colliding(move(before, off_center)) == []
+    tried += 1
+  }
+
+  expect tried > 2000
+}
+
+test "groups that keep their shape get no room, even if a dancer stays put" {
+  var rng = random.new(1), collided = 0
+  for _ in 0..20_000 {
+    before = made_up.square(edit rng)
+    var way = List<Group>(), pictured = copy before.spots
+    for group in made_up_way(edit rng, before) {
+      if not group.keeps_its_shape(before) { continue }
+      walking = if rng.below(2) == 0 { group } else { group.around_one(edit rng, before) }
+      for one in walking.moves { pictured[Int(one.dancer)] = one.to }
+      way.push(walking)
+    }
+
+    expect square.colliding(move(before, way)) == square.colliding(pictured)
+    if Square.of(pictured) is none { collided += 1 }
+  }
+
+  expect collided > 1000
 }
