@@ -129,7 +129,15 @@ fn anchor(joints: [Int], place: Int) -> Int {
 }
 
 // Lone dancers who are side by side share the lane of the innermost, so that nothing parts them.
-fn lane_of(team: [Dancer], joints: [Int], before: Spots, after: Spots, axis: Axis) -> Lane {
+// A group's new width is shared between its two sides, unless it's given room for all its reach.
+fn lane_of(
+  team: [Dancer],
+  joints: [Int],
+  before: Spots,
+  after: Spots,
+  axis: Axis,
+  gets_its_reach: Bool,
+) -> Lane {
   claim if team is [dancer] {
     result.span.low == anchored(joints, axis.of(before[Int(dancer)].at)) - 1
       and result.span.high == result.span.low + 2
@@ -143,8 +151,14 @@ fn lane_of(team: [Dancer], joints: [Int], before: Spots, after: Spots, axis: Axi
   }
 
   span = span_of(before, team, axis)
-  extra_width = max(span_of(after, team, axis).width() - span.width(), 0)
-  Lane { span, growth: extra_width.ceil_div(2), has_one_dancer: false }
+  end = span_of(after, team, axis)
+  growth = if gets_its_reach {
+    max(span.low - end.low, end.high - span.high)
+  } else {
+    (end.width() - span.width()).ceil_div(2)
+  }
+
+  Lane { span, growth: max(growth, 0), has_one_dancer: false }
 }
 
 // What becomes of lone dancers who stand side by side.
@@ -155,6 +169,7 @@ fn make_room(
   edit spots: Spots,
   before: Spots,
   teams: [List<Dancer>],
+  reaching: [List<Dancer>],
   axis: Axis,
   neighbors: Neighbors,
 ) {
@@ -167,7 +182,7 @@ fn make_room(
 
   moved = spots
   joints: List<Int> = if neighbors is :kept_together { joints_of(teams, before, axis) } else { [] }
-  lanes = teams.map(team => lane_of(team, joints, before, moved, axis))
+  lanes = teams.map(team => lane_of(team, joints, before, moved, axis, reaching.has(team)))
   flipped = lanes.map(lane => lane.flipped())
   for index, team in teams {
     shift = axis.point(push(lanes, flipped, index))
@@ -193,6 +208,7 @@ fn spread_out(
   pictured: Spots,
   before: Spots,
   teams: [List<Dancer>],
+  reaching: [List<Dancer>],
   neighbors: Neighbors,
 ) -> Spots {
   claim face_alike(pictured, result)
@@ -204,9 +220,95 @@ fn spread_out(
   }
 
   var spots = pictured
-  make_room(edit spots, before, teams, :x, neighbors)
-  make_room(edit spots, before, teams, :y, neighbors)
+  make_room(edit spots, before, teams, reaching, :x, neighbors)
+  make_room(edit spots, before, teams, reaching, :y, neighbors)
   spots
+}
+
+// Parts lone dancers who are side by side only if somebody would collide otherwise.
+fn spread_out_gently(
+  pictured: Spots,
+  before: Spots,
+  teams: [List<Dancer>],
+  reaching: [List<Dancer>],
+) -> Spots {
+  claim face_alike(pictured, result)
+  claim if are_teams(teams) { is_spread_out(teams, before, pictured, result) }
+  spec first_try = spread_out(pictured, before, teams, reaching, :kept_together)
+  claim if are_all_clear(first_try) { result == first_try }
+
+  unparted = spread_out(pictured, before, teams, reaching, :kept_together)
+  if Square.of(unparted) is not none { return unparted }
+  spread_out(pictured, before, teams, reaching, :free_to_part)
+}
+
+// Returns the places that a team takes up, measured from its own corner.
+fn shape_of(spots: Spots, team: [Dancer]) -> Set<Point> {
+  corner = Point { x: span_of(spots, team, :x).low, y: span_of(spots, team, :y).low }
+  Set.of(team.map(dancer => spots[Int(dancer)].at.minus(corner)))
+}
+
+// Tells whether the team changes shape around a dancer who stays put, as in Fold.
+fn pivots(team: [Dancer], before: Spots, after: Spots) -> Bool {
+  team.size > 1
+    and team.any(dancer => after[Int(dancer)].at == before[Int(dancer)].at)
+    and shape_of(after, team) != shape_of(before, team)
+}
+
+// Returns how far the team's middle has moved, in whole half steps.
+fn drift(team: [Dancer], before: Spots, after: Spots, axis: Axis) -> Int {
+  start = span_of(before, team, axis)
+  end = span_of(after, team, axis)
+  (end.low + end.high - start.low - start.high) / 2
+}
+
+// Returns where everyone would be if the teams that pivot had centered pictures.
+fn centered(pictured: Spots, before: Spots, teams: [List<Dancer>]) -> Spots {
+  claim face_alike(pictured, result)
+  claim if are_teams(teams) { is_spread_out(teams, before, pictured, result) }
+
+  var spots = pictured
+  for index, team in teams {
+    invariant are_centered(pictured, spots, teams, index)
+    invariant if are_teams(teams) and index < teams.size {
+      every one in teams[index] { spots[Int(one)] == pictured[Int(one)] }
+    }
+
+    if not pivots(team, before, pictured) { continue }
+    shift = Point { x: -drift(team, before, pictured, :x), y: -drift(team, before, pictured, :y) }
+    for at, dancer in team {
+      invariant are_centered(pictured, spots, teams, index)
+      invariant every axis in Axis.all {
+        are_shifted(pictured, spots, axis, team[..at], axis.of(shift))
+      }
+
+      spots[Int(dancer)].at = pictured[Int(dancer)].at.plus(shift)
+    }
+  }
+
+  spots
+}
+
+// A team that pivots may grow all on one side, and so need more than the usual room. It's given
+// that only if somebody would collide, since pairs that fold from waves already fit past each
+// other. If even that won't do, it's centered where it started.
+fn with_room(pictured: Spots, before: Spots, teams: [List<Dancer>]) -> Spots {
+  claim face_alike(pictured, result)
+  claim if are_teams(teams) { is_spread_out(teams, before, pictured, result) }
+  spec first_try = spread_out(pictured, before, teams, [], :kept_together)
+  claim if are_all_clear(first_try) { result == first_try }
+
+  usual = spread_out_gently(pictured, before, teams, [])
+  if Square.of(usual) is not none { return usual }
+
+  pivoting = teams.filter(team => pivots(team, before, pictured))
+  if pivoting.is_empty() { return usual }
+
+  wider = spread_out_gently(pictured, before, teams, pivoting)
+  if Square.of(wider) is not none { return wider }
+
+  shifted = spread_out_gently(centered(pictured, before, teams), before, teams, [])
+  if Square.of(shifted) is not none { shifted } else { usual }
 }
 
 // Returns how much of the floor between the middle and `place` has nobody on it.
@@ -385,7 +487,8 @@ pub fn move(square: Square, moving: [Group]) -> Spots {
   }
 
   // Two of them who are shoulder to shoulder stay so, unless that would make somebody collide.
-  spec unparted = spread_out(placed(square, moving), square.spots, teams_of(moving), :kept_together)
+  spec unparted =
+    spread_out(placed(square, moving), square.spots, teams_of(moving), [], :kept_together)
   claim every one: Dancer {
     every other: Dancer {
       if are_separate(moving)
@@ -399,11 +502,7 @@ pub fn move(square: Square, moving: [Group]) -> Spots {
 
   pictured = placed(square, moving)
   teams = teams_of(moving)
-  var spots = spread_out(pictured, square.spots, teams, :kept_together)
-  if Square.of(spots) is none {
-    spots = spread_out(pictured, square.spots, teams, :free_to_part)
-  }
-
+  var spots = with_room(pictured, square.spots, teams)
   spec roomy = spots
   squeeze(edit spots, square.spots, teams)
   spec tight = spots

@@ -176,7 +176,7 @@ test "a group that changes shape around a dancer who stays put gets its room if 
 
 test "groups that keep their shape get no room, even if a dancer stays put" {
   var rng = random.new(1), collided = 0
-  for _ in 0..20_000 {
+  for _ in 0..25_000 {
     before = made_up.square(edit rng)
     var way = List<Group>(), pictured = copy before.spots
     for group in made_up_way(edit rng, before) {

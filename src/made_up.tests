@@ -107,6 +107,12 @@ fn arrangement(edit rng: Rng, square: Square, named: [Dancer], line: Int) -> Arr
   }
 
   rng.shuffle(edit ends)
+  if one_in(edit rng, 4) {
+    // The picture is drawn around a dancer who stays put.
+    shift = starts[0].at.minus(ends[0])
+    ends = ends.map(end => end.plus(shift))
+  }
+
   has_parts = not one_in(edit rng, 2)
   has_hands = one_in(edit rng, 4)
   var roles = List<Role>()

@@ -127,13 +127,27 @@ fn counted_places(square: Square, teams: [List<Dancer>]) -> List<Int> {
 }
 
 // Makes room along one axis. The negative side is done as a mirror image of the positive one.
-fn spread(before: [Int], pictured: [Int], teams: [List<Dancer>]) -> List<Int> {
+// Teams that are `reaching` get room for the farthest that any of their dancers goes outside.
+fn spread(
+  before: [Int],
+  pictured: [Int],
+  teams: [List<Dancer>],
+  reaching: [List<Dancer>],
+) -> List<Int> {
   var places = copy pictured
   for side in [1, -1] {
     claimed = teams.map(team => {
       (near, far) = extent(before.map(place => side * place), team)
       (low, high) = extent(pictured, team)
-      Claimed { near, far, growth: max(high - low - (far - near) + 1, 0) / 2, size: team.size }
+      var growth = max(high - low - (far - near) + 1, 0) / 2
+      while reaching.has(team)
+          and team.any(
+            dancer => not (near - growth < side * pictured[Int(dancer)] < far + growth)
+          ) {
+        growth += 1
+      }
+
+      Claimed { near, far, growth, size: team.size }
     })
 
     for index, push in pushes(claimed) {
@@ -202,6 +216,56 @@ fn xs_of(spots: Spots) -> List<Int> { spots.map(spot => Int(spot.at.x)) }
 
 fn ys_of(spots: Spots) -> List<Int> { spots.map(spot => Int(spot.at.y)) }
 
+// Tells whether one dancer stays put, and no slide of the whole team gives the spots that it ends
+// on.
+fn turns_about_one(team: [Dancer], before: Spots, after: Spots) -> Bool {
+  starts = team.map(dancer => before[Int(dancer)].at)
+  ends = team.map(dancer => after[Int(dancer)].at)
+  is_a_slide = ends.any(to => starts.all(start => ends.has(start.plus(to.minus(starts[0])))))
+  not is_a_slide and any at in 0..team.size { starts[at] == ends[at] }
+}
+
+// Slides each team, half a step at a time, until it's as near its old middle as it can get.
+fn brought_back(before: [Int], pictured: [Int], teams: [List<Dancer>]) -> List<Int> {
+  var places = copy pictured
+  for team in teams {
+    (near, far) = extent(before, team)
+    loop {
+      (low, high) = extent(places, team)
+      excess = low + high - near - far
+      if excess.abs() < 2 { break }
+      for dancer in team { places[Int(dancer)] -= excess.sign() }
+    }
+  }
+
+  places
+}
+
+// Returns the first way of making room in which nobody collides, or else the last of the usual two.
+fn with_room(square: Square, pictured: Spots, teams: [List<Dancer>]) -> (List<Int>, List<Int>) {
+  turning = teams.filter(team => turns_about_one(team, square.spots, pictured))
+  centered_xs = brought_back(xs_of(square.spots), xs_of(pictured), turning)
+  centered_ys = brought_back(ys_of(square.spots), ys_of(pictured), turning)
+  plans: List<(List<Int>, List<Int>, List<List<Dancer>>)> = [
+    (xs_of(pictured), ys_of(pictured), []),
+    (xs_of(pictured), ys_of(pictured), turning),
+    (centered_xs, centered_ys, []),
+  ]
+  var tries = List<(List<Int>, List<Int>)>()
+  for (xs, ys, reaching) in plans {
+    for (from_xs, from_ys) in [
+      (counted_places(square, teams), counted_places(turned(square, 1), teams)),
+      (xs_of(square.spots), ys_of(square.spots)),
+    ] {
+      roomy = (spread(from_xs, xs, teams, reaching), spread(from_ys, ys, teams, reaching))
+      if have_room(roomy.0, roomy.1) { return roomy }
+      tries.push(roomy)
+    }
+  }
+
+  tries[1]
+}
+
 fn ending_of(square: Square, way: [Group]) -> (Spots, [Hands; 8]) {
   var spots = square.spots, hands = [Hands {}; 8]
   for move in way.flat_map(group => group.moves) {
@@ -211,13 +275,7 @@ fn ending_of(square: Square, way: [Group]) -> (Spots, [Hands; 8]) {
 
   var teams = way.map(group => members([group]))
   for dancer in Dancer.all.filter(dancer => not members(way).has(dancer)) { teams.push([dancer]) }
-  var roomy_xs = spread(counted_places(square, teams), xs_of(spots), teams)
-  var roomy_ys = spread(counted_places(turned(square, 1), teams), ys_of(spots), teams)
-  if not have_room(roomy_xs, roomy_ys) {
-    roomy_xs = spread(xs_of(square.spots), xs_of(spots), teams)
-    roomy_ys = spread(ys_of(square.spots), ys_of(spots), teams)
-  }
-
+  (roomy_xs, roomy_ys) = with_room(square, spots, teams)
   tight_xs = tightened(xs_of(square.spots), roomy_xs, roomy_ys, teams)
   tight_ys = tightened(ys_of(square.spots), roomy_ys, roomy_xs, teams)
   can_tighten = have_room(tight_xs, tight_ys)

@@ -254,3 +254,21 @@ spec fn is_spread_out(teams: [List<Dancer>], before: Spots, from: Spots, to: Spo
     stay_whole(teams, from, to, axis) and loners_spread_out(teams, before, from, to, axis)
   }
 }
+
+// Tells whether the first `count` teams have moved as wholes, and no lone dancer has moved.
+spec fn are_centered(from: Spots, to: Spots, teams: [List<Dancer>], count: Int) -> Bool {
+  face_alike(from, to) and every i in 0..teams.size {
+    if are_teams(teams) and i != count {
+      every one in teams[i] {
+        if i > count or teams[i].size == 1 {
+          to[Int(one)] == from[Int(one)]
+        } else {
+          every other in teams[i] {
+            distance(to, :x, Int(one), Int(other)) == distance(from, :x, Int(one), Int(other))
+              and distance(to, :y, Int(one), Int(other)) == distance(from, :y, Int(one), Int(other))
+          }
+        }
+      }
+    }
+  }
+}
