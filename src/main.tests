@@ -1143,6 +1143,37 @@ test "the heads separate whether or not they're named again, and the sides can't
     """)
 }
 
+test "stepping to a wave takes the right hand, and a Swing Thru after it takes none"
+    with scenarios {
+  input = """
+    sequence Right, right
+      Heads Slide Thru
+      Centers Square Thru 3
+      Step to a Wave
+      Boys Trade
+      Recycle
+      Allemande Left
+    sequence Held
+      Heads Square Thru 4
+      Step to a Wave
+      Swing Thru
+      Swing Thru
+      Girls Trade
+      Recycle
+      Allemande Left
+    """
+  expect_example_report("", input, 1, """
+    Right, right (line 1): resolves, but uses a hand twice running
+      line 4, Step to a Wave: right hand twice running for B1, G1, B3, G3
+
+          B4> G3< B3> G2<
+          G4> B1< G1> B2<
+
+    Held (line 8): resolves
+    2 sequences checked, 1 with problems
+    """)
+}
+
 // The calls that the owner added, which are drawn off center.
 const off_center = """
   call Fold
