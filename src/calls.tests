@@ -2,7 +2,7 @@
 import random { Rng }
 import ./drawn { drawn }
 import ./floor { Point, Spot }
-import ./hands { Hand }
+import ./hands { Hand, Hands }
 import ./mainstream { called, mainstream }
 import ./square { Dancer, Square }
 import ./walk { Walk }
@@ -196,6 +196,17 @@ test "stepping to a wave first changes no ending" {
   stepped = walked(drawn(from), "{who} Step to a Wave,{who} {call}")
   expect direct.verdict is :finished(_) and stepped.verdict is :finished(_)
   expect stepped.square_after(2) == direct.square_after(1)
+}
+
+test "stepping to a wave first hides no hand, and uses none twice" {
+  (from, who) = facing[each(0..facing.size)]
+  call = from_either[each(0..from_either.size)]
+  direct = walked(drawn(from), "{who} {call}")
+  stepped = walked(drawn(from), "{who} Step to a Wave,{who} {call}")
+  for at, used in direct.steps[0].hands {
+    if used.first is not none { expect stepped.steps[0].hands[at].first == used.first }
+    expect stepped.steps[1].hands[at] == Hands { first: none, last: used.last }
+  }
 }
 
 test "of those calls, only Swing Thru starts from a left-hand wave" {
