@@ -22,7 +22,7 @@
 - A sequence needn't end at home. Any formation will do, in any rotation.
 - Couples on one line through the middle aren't in order, whether they stand one behind another or side by side. So a sequence that ends in a double pass thru formation or one long line never resolves.
 - "Twice running" means in two calls in a row, so standing out a call frees a hand.
-- A hand that's still held isn't used again. So in the example library, a call from a wave starts with no hand, and may follow Touch 1/4. California Twirl starts with none too, but it ends with the couple's hands, so a Star Thru after it is reported.
+- A hand that's still held isn't used again. So in the example library, a call from a wave starts with no hand, and may follow Touch 1/4 or Step to a Wave, which take the right hand. California Twirl starts with none too, but it ends with the couple's hands, so a Star Thru after it is reported.
 - In the example library, Pass Thru, Turn Thru, Right and Left Thru, Swing Thru and Spin the Top end alike from facing couples and from the right-hand wave that those step to. Only Swing Thru starts from a left-hand wave too. Other calls for facing dancers, such as Square Thru, don't start from a wave.
 - Its Right and Left Grand also starts from parallel right-hand waves with the boys in the middle, and each boy ends beside the girl whose right hand he held. Its Allemande Left also starts from lines facing out where boys and girls alternate around the square, and each boy ends beside the next girl counterclockwise. Both end in a squared set, with the boys in the same order.
 - Its Separate Around One to a Line ends alike whether or not the four who face out are named. Naming the other four is impossible.

@@ -185,6 +185,7 @@ call Veer Right
 call Step to a Wave
   from  cv dv / a^ b^
   to    a^ cv b^ dv
+  hand right
 
 call Pass the Ocean
   from  cv dv / a^ b^
