@@ -169,7 +169,6 @@ proof fn no_lead_is_missed(known: Repertoire, from: Position, leads: [Lead], cal
   if choices.find(calls[0]) is some(index)
       and leads.first_where(lead => lead.choice == index) is some(lead) {
     one_call_at_a_time(known, from, lead, calls)
-    prove not leads_nowhere(known, from, lead, calls.size)
   }
 }
 
