@@ -63,10 +63,17 @@ expect_exit 1 "$examples/calls.txt" lost
 mv out plain
 expect_exit 1 "$examples/calls.txt" lost --get-out "$examples/get-outs.txt"
 offered=$(grep -c '^  get-out' out)
-[ "$(grep -c 'get-out 1:' out)" = "$(grep -c "doesn't resolve" out)" ] || { echo "one has none"; exit 1; }
+
+# Each gets one, except for two that leave the centers in single file, where few of the list's calls
+# fit.
+awk 'NR == FNR { lines[FNR] = $0; next }
+  /^Sequence/ { at = $4 + 0 }
+  /^  no get-out/ { print lines[at + 3] ", " lines[at + 4] }' lost out > stuck
+printf 'Veer Left, Centers Pass Thru\nBoys Run, Centers Pass Thru\n' | diff - stuck
+[ $(($(grep -c 'get-out 1:' out) + 2)) = "$(grep -c "doesn't resolve" out)" ] || { echo "one has none"; exit 1; }
 
 # They're all that's added to the report.
-sed '/^  get-out /,/^$/d' out | diff plain -
+sed -e '/^  get-out /,/^$/d' -e '/^  no get-out /,/^$/d' out | diff plain -
 
 # Each one resolves its sequence, and no call of it, from the fifth on, uses a hand twice running.
 awk 'NR == FNR { lines[FNR] = $0; next }
