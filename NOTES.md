@@ -1,7 +1,7 @@
 # Notes
 
 ## Open questions
-- Should a group get more room if it changes shape in an off-center picture where nobody stays put, as when a line wheels about a handhold? It's taken to be walking, so it gets only a centered picture's room, and may collide.
+There are none.
 
 ## Rules that must always hold
 1. After every call, all eight dancers stand on different spots.
@@ -31,7 +31,7 @@
 - The square always closes up, so a `from` picture that needs a wholly empty row or column between dancers never fits.
 - A group that gets narrower gives back the floor that it left, even if others stand in the same rows or files. Dancers come in by half steps, as long as nobody collides, no group is bent, and no two who stand out draw level.
 - Room is made only for a group that changes shape, and it uses any free floor between it and the middle first. Dancers who keep their shape and walk onto others, even by half a step, collide, and the call is impossible. Only where dancers end is checked, and not their paths.
-- A group's room is shared between its two sides. If somebody would then collide, each group that changes shape around a dancer who stays put gets room for as far as it reaches. So facing lines back away for Ends Fold, and pairs that fold from waves stay offset. If somebody would still collide, those groups are centered where they started. A dancer who turns on the spot counts as staying put.
+- A group's room is shared between its two sides. If somebody would then collide, each group that changes shape around a dancer who stays put gets room for as far as it reaches. So facing lines back away for Ends Fold, and pairs that fold from waves stay offset. If somebody would still collide, those groups are centered where they started. A dancer who turns on the spot counts as staying put. An off-center picture in which nobody stays put gets only a centered picture's room, and may collide.
 - A group ends in the shape of its `to` picture, less any empty floor that closes up. Dancers who stand out may be moved by the making of room, but never turn or pass each other, and two who are shoulder to shoulder stay so unless that would make somebody collide.
 - Two ways conflict if they end with any dancer on another spot, facing another way, or having started or ended with another hand. That's judged before anyone steps back out of the middle. A way that collides still counts as a way. A group that would leave other dancers stranded doesn't.
 - With "those who can", everyone who is in a group that fits has to dance. If they can't all do so at once, the call is ambiguous, and if nobody can, it's impossible.
