@@ -31,6 +31,16 @@ fn Axis.has_side_by_side(self, one: Spot, other: Spot) -> Bool {
     and [one, other].all(spot => (spot.facing is :north | :south) == (self is :x))
 }
 
+// Joins what was worked out for each axis. Both start from the same spots, so neither is favored.
+fn combined(east_west: Spots, north_south: Spots) -> Spots {
+  claim slide_along(:y, east_west, result)
+  claim every i in 0..8 { result[i].at.y == north_south[i].at.y }
+
+  var spots = east_west
+  for at in 0..8 { spots[at].at.y = north_south[at].at.y }
+  spots
+}
+
 // The strip of floor that some dancers take up, along one axis.
 data Span { low: Int, high: Int } where low < high
 
@@ -45,6 +55,26 @@ fn Span.width(self) -> Int { @high - @low }
 
 fn Span.is_half_a_step_below(self, other: Span) -> Bool {
   @low + 1 == other.low and @high + 1 == other.high
+}
+
+// The room that a team gets if it pivots, and so may grow all on one side.
+type PivotRoom =
+  | usual        // its new width is shared between its two sides, as any other team's is
+  | whole_reach  // each side gets as much as the team reaches out on either
+  | centered     // it gets the usual room, once it's centered where it started
+
+// What becomes of lone dancers who stand side by side.
+type Neighbors = kept_together | free_to_part
+
+// The ways of making room, in the order that they're tried. The usual room comes first because
+// pairs that fold from waves already fit past each other.
+table Try             | pivot_room: PivotRoom | neighbors: Neighbors {
+  usual               | :usual                | :kept_together
+  usual_parting       | :usual                | :free_to_part
+  whole_reach         | :whole_reach          | :kept_together
+  whole_reach_parting | :whole_reach          | :free_to_part
+  centered            | :centered             | :kept_together
+  centered_parting    | :centered             | :free_to_part
 }
 
 type Growth = Int where it >= 0
@@ -129,14 +159,13 @@ fn anchor(joints: [Int], place: Int) -> Int {
 }
 
 // Lone dancers who are side by side share the lane of the innermost, so that nothing parts them.
-// A group's new width is shared between its two sides, unless it's given room for all its reach.
 fn lane_of(
   team: [Dancer],
   joints: [Int],
   before: Spots,
-  after: Spots,
+  pictured: Spots,
   axis: Axis,
-  gets_its_reach: Bool,
+  attempt: Try,
 ) -> Lane {
   claim if team is [dancer] {
     result.span.low == anchored(joints, axis.of(before[Int(dancer)].at)) - 1
@@ -151,8 +180,8 @@ fn lane_of(
   }
 
   span = span_of(before, team, axis)
-  end = span_of(after, team, axis)
-  growth = if gets_its_reach {
+  end = span_of(pictured, team, axis)
+  growth = if attempt.pivot_room is :whole_reach and pivots(team, before, pictured) {
     max(span.low - end.low, end.high - span.high)
   } else {
     (end.width() - span.width()).ceil_div(2)
@@ -161,104 +190,93 @@ fn lane_of(
   Lane { span, growth: max(growth, 0), has_one_dancer: false }
 }
 
-// What becomes of lone dancers who stand side by side.
-type Neighbors = kept_together | free_to_part
-
 // Each team is pushed as a whole, so it keeps the shape that its picture gave it.
-fn make_room(
-  edit spots: Spots,
+fn spread_along(
+  axis: Axis,
+  pictured: Spots,
   before: Spots,
   teams: [List<Dancer>],
-  reaching: [List<Dancer>],
-  axis: Axis,
-  neighbors: Neighbors,
-) {
-  claim slide_along(axis, old spots, spots)
-  claim if are_teams(teams) { stay_whole(teams, old spots, spots, axis) }
-  claim if are_teams(teams) { loners_spread_out(teams, before, old spots, spots, axis) }
-  claim if are_teams(teams) and neighbors is :kept_together {
-    neighbors_stay_together(teams, before, old spots, spots, axis)
+  attempt: Try,
+) -> Spots {
+  claim slide_along(axis, pictured, result)
+  claim if are_teams(teams) { stay_whole(teams, pictured, result, axis) }
+  claim if are_teams(teams) { loners_spread_out(teams, before, pictured, result, axis) }
+  claim if are_teams(teams) and attempt.neighbors is :kept_together {
+    neighbors_stay_together(teams, before, pictured, result, axis)
   }
 
-  moved = spots
-  joints: List<Int> = if neighbors is :kept_together { joints_of(teams, before, axis) } else { [] }
-  lanes = teams.map(team => lane_of(team, joints, before, moved, axis, reaching.has(team)))
+  joints: List<Int> = match attempt.neighbors {
+    :kept_together => joints_of(teams, before, axis)
+    :free_to_part => []
+  }
+
+  lanes = teams.map(team => lane_of(team, joints, before, pictured, axis, attempt))
   flipped = lanes.map(lane => lane.flipped())
+  var spots = pictured
   for index, team in teams {
     shift = axis.point(push(lanes, flipped, index))
     for at, dancer in team {
-      invariant are_pushed(moved, spots, axis, teams, lanes, flipped, index)
+      invariant are_pushed(pictured, spots, axis, teams, lanes, flipped, index)
       invariant are_shifted(
-        moved,
+        pictured,
         spots,
         axis,
         team[..at],
         pushed_either_way(lanes, flipped, index),
       )
 
-      spots[Int(dancer)].at = moved[Int(dancer)].at.plus(shift)
+      spots[Int(dancer)].at = pictured[Int(dancer)].at.plus(shift)
     }
   }
 
   proof narrow_lanes_stay_in_order(lanes, flipped)
   proof anchors_stay_in_order(joints, before, axis)
+  spots
 }
 
-fn spread_out(
-  pictured: Spots,
-  before: Spots,
-  teams: [List<Dancer>],
-  reaching: [List<Dancer>],
-  neighbors: Neighbors,
-) -> Spots {
+// Returns where one try leaves everyone, even if some collide.
+fn spread_out(pictured: Spots, before: Spots, teams: [List<Dancer>], attempt: Try) -> Spots {
   claim face_alike(pictured, result)
   claim if are_teams(teams) { is_spread_out(teams, before, pictured, result) }
-  claim if are_teams(teams) and neighbors is :kept_together {
+  claim if are_teams(teams) and attempt.neighbors is :kept_together {
     every axis in Axis.all {
       neighbors_stay_together(teams, before, pictured, result, axis)
     }
   }
 
-  var spots = pictured
-  make_room(edit spots, before, teams, reaching, :x, neighbors)
-  make_room(edit spots, before, teams, reaching, :y, neighbors)
-  spots
+  redrawn = if attempt.pivot_room is :centered {
+    centered(pictured, before, teams)
+  } else {
+    pictured
+  }
+
+  combined(
+    spread_along(:x, redrawn, before, teams, attempt),
+    spread_along(:y, redrawn, before, teams, attempt),
+  )
 }
 
-// Parts lone dancers who are side by side only if somebody would collide otherwise.
-fn spread_out_gently(
-  pictured: Spots,
-  before: Spots,
-  teams: [List<Dancer>],
-  reaching: [List<Dancer>],
-) -> Spots {
-  claim face_alike(pictured, result)
-  claim if are_teams(teams) { is_spread_out(teams, before, pictured, result) }
-  spec first_try = spread_out(pictured, before, teams, reaching, :kept_together)
-  claim if are_all_clear(first_try) { result == first_try }
-
-  unparted = spread_out(pictured, before, teams, reaching, :kept_together)
-  if Square.of(unparted) is not none { return unparted }
-  spread_out(pictured, before, teams, reaching, :free_to_part)
+fn corner_of(spots: Spots, team: [Dancer]) -> Point {
+  Point { x: span_of(spots, team, :x).low, y: span_of(spots, team, :y).low }
 }
 
-// Returns the places that a team takes up, measured from its own corner.
-fn shape_of(spots: Spots, team: [Dancer]) -> Set<Point> {
-  corner = Point { x: span_of(spots, team, :x).low, y: span_of(spots, team, :y).low }
-  Set.of(team.map(dancer => spots[Int(dancer)].at.minus(corner)))
+// Which dancer stands where within the team makes no difference to its shape.
+fn changes_shape(team: [Dancer], before: Spots, pictured: Spots) -> Bool {
+  slide = corner_of(pictured, team).minus(corner_of(before, team))
+  team.any(one => team.all(other => pictured[Int(other)].at != before[Int(one)].at.plus(slide)))
 }
 
 // Tells whether the team changes shape around a dancer who stays put, as in Fold.
-fn pivots(team: [Dancer], before: Spots, after: Spots) -> Bool {
+fn pivots(team: [Dancer], before: Spots, pictured: Spots) -> Bool {
   team.size > 1
-    and team.any(dancer => after[Int(dancer)].at == before[Int(dancer)].at)
-    and shape_of(after, team) != shape_of(before, team)
+    and team.any(dancer => pictured[Int(dancer)].at == before[Int(dancer)].at)
+    and changes_shape(team, before, pictured)
 }
 
 // Returns how far the team's middle has moved, in whole half steps.
-fn drift(team: [Dancer], before: Spots, after: Spots, axis: Axis) -> Int {
+fn drift(team: [Dancer], before: Spots, pictured: Spots, axis: Axis) -> Int {
   start = span_of(before, team, axis)
-  end = span_of(after, team, axis)
+  end = span_of(pictured, team, axis)
   (end.low + end.high - start.low - start.high) / 2
 }
 
@@ -289,26 +307,33 @@ fn centered(pictured: Spots, before: Spots, teams: [List<Dancer>]) -> Spots {
   spots
 }
 
-// A team that pivots may grow all on one side, and so need more than the usual room. It's given
-// that only if somebody would collide, since pairs that fold from waves already fit past each
-// other. If even that won't do, it's centered where it started.
+// Takes the first try in which nobody collides. If there's none, it takes the last with the usual
+// room, so that's where the collision is reported.
 fn with_room(pictured: Spots, before: Spots, teams: [List<Dancer>]) -> Spots {
   claim face_alike(pictured, result)
   claim if are_teams(teams) { is_spread_out(teams, before, pictured, result) }
-  spec first_try = spread_out(pictured, before, teams, [], :kept_together)
+  claim spread_out(pictured, before, teams, :usual) returns _
+  spec first_try = spread_out(pictured, before, teams, :usual)
   claim if are_all_clear(first_try) { result == first_try }
 
-  usual = spread_out_gently(pictured, before, teams, [])
-  if Square.of(usual) is not none { return usual }
+  var crowded = pictured
+  for at, attempt in Try.all {
+    invariant if at > 0 {
+      spread_out(pictured, before, teams, :usual) returns _ and not are_all_clear(first_try)
+    }
 
-  pivoting = teams.filter(team => pivots(team, before, pictured))
-  if pivoting.is_empty() { return usual }
+    invariant face_alike(pictured, crowded)
+    invariant if are_teams(teams) { is_spread_out(teams, before, pictured, crowded) }
 
-  wider = spread_out_gently(pictured, before, teams, pivoting)
-  if Square.of(wider) is not none { return wider }
+    // With no team that pivots, the remaining tries would only repeat the usual ones.
+    if attempt is :whole_reach and not teams.any(team => pivots(team, before, pictured)) { break }
 
-  shifted = spread_out_gently(centered(pictured, before, teams), before, teams, [])
-  if Square.of(shifted) is not none { shifted } else { usual }
+    spots = spread_out(pictured, before, teams, attempt)
+    if Square.of(spots) is not none { return spots }
+    if attempt.pivot_room is :usual { crowded = spots }
+  }
+
+  crowded
 }
 
 // Returns how much of the floor between the middle and `place` has nobody on it.
@@ -424,13 +449,10 @@ fn squeezed(spots: Spots, before: Spots, teams: [List<Dancer>], axis: Axis) -> S
 }
 
 // Closes up around the teams that got narrower, even where others stand in the same rows or files.
-// Both axes start from the same spots, so that neither is favored.
 fn squeeze(edit spots: Spots, before: Spots, teams: [List<Dancer>]) {
   claim is_squeezed(teams, old spots, spots)
 
-  var tighter = squeezed(spots, before, teams, :x)
-  north_south = squeezed(spots, before, teams, :y)
-  for at in 0..8 { tighter[at].at.y = north_south[at].at.y }
+  tighter = combined(squeezed(spots, before, teams, :x), squeezed(spots, before, teams, :y))
   if Square.of(tighter) is some(clear) { spots = clear.spots }
 }
 
@@ -487,8 +509,7 @@ pub fn move(square: Square, moving: [Group]) -> Spots {
   }
 
   // Two of them who are shoulder to shoulder stay so, unless that would make somebody collide.
-  spec unparted =
-    spread_out(placed(square, moving), square.spots, teams_of(moving), [], :kept_together)
+  spec unparted = spread_out(placed(square, moving), square.spots, teams_of(moving), :usual)
   claim every one: Dancer {
     every other: Dancer {
       if are_separate(moving)
