@@ -12,7 +12,7 @@
 // East-west and north-south are worked out separately, and always by distance from the middle, so
 // that no direction is treated differently from another.
 part breathing/making_room, breathing/squeezing, breathing/closing_up
-part rules/breathing, proofs/making_room, proofs/squeezing, proofs/closing_up
+part rules/breathing, proofs/breathing, proofs/making_room, proofs/squeezing, proofs/closing_up
 
 import ./floor { Point, Spot, step }
 import ./groups { Group, Move, are_separate, is_in }
@@ -102,7 +102,7 @@ pub fn move(square: Square, moving: [Group]) -> Spots {
   claim every one: Dancer {
     every other: Dancer {
       if are_separate(moving) and not is_in(one, moving) and not is_in(other, moving) {
-        keep_order(square.spots, result, one, other)
+        stay_in_order(square.spots, result, one, other)
       }
     }
   }
@@ -137,7 +137,7 @@ pub fn move(square: Square, moving: [Group]) -> Spots {
   prove every one in Dancer.all {
     every other in Dancer.all {
       if are_separate(moving) and not is_in(one, moving) and not is_in(other, moving) {
-        keep_order(square.spots, spots, one, other)
+        stay_in_order(square.spots, spots, one, other)
           and if are_all_clear(unparted) { stay_side_by_side(square.spots, spots, one, other) }
       }
     }

@@ -1,22 +1,6 @@
 // Closing up only takes out empty floor, so it keeps every shape.
 part of breathing
 
-spec fn Axis.crossing(self) -> Axis {
-  if self is :x { :y } else { :x }
-}
-
-spec fn distance(spots: Spots, axis: Axis, from: Int, to: Int) -> Int {
-  if 0 <= from < 8 and 0 <= to < 8 { axis.of(spots[to].at) - axis.of(spots[from].at) } else { 0 }
-}
-
-// Tells whether nobody has turned, or moved other than along the axis.
-spec fn slide_along(axis: Axis, before: Spots, after: Spots) -> Bool {
-  every i in 0..8 {
-    after[i].facing == before[i].facing
-      and axis.crossing().of(after[i].at) == axis.crossing().of(before[i].at)
-  }
-}
-
 // A strip is the half step of floor from `strip` to `strip + 1`.
 spec fn is_covered(places: [Int], strip: Int) -> Bool {
   any place in places { place - 1 <= strip <= place }
@@ -61,7 +45,10 @@ spec fn closed(places: [Int], flipped: [Int], place: Int) -> Int {
 
 proof fn closing_keeps_shape(places: [Int], flipped: [Int], one: Int, other: Int) {
   require places.has(one), places.has(other), flipped.has(-one), flipped.has(-other)
-  claim keeps_shape(other - one, closed(places, flipped, other) - closed(places, flipped, one))
+  claim is_same_but_for_gaps(
+    other - one,
+    closed(places, flipped, other) - closed(places, flipped, one),
+  )
 
   low = min(one, other)
   high = max(one, other)
@@ -81,7 +68,7 @@ proof fn closing_keeps_shape(places: [Int], flipped: [Int], one: Int, other: Int
 spec fn keep_their_shape(dancers: [Dancer], from: Spots, to: Spots, axis: Axis) -> Bool {
   every one in dancers {
     every other in dancers {
-      keeps_shape(
+      is_same_but_for_gaps(
         distance(from, axis, Int(one), Int(other)),
         distance(to, axis, Int(one), Int(other)),
       )
@@ -120,7 +107,7 @@ proof fn closing_keeps_every_shape(
 
   prove every i in 0..8 {
     every j in 0..8 {
-      keeps_shape(distance(from, axis, i, j), distance(to, axis, i, j))
+      is_same_but_for_gaps(distance(from, axis, i, j), distance(to, axis, i, j))
     }
   } by {
     closing_keeps_shape(places, flipped, axis.of(from[i].at), axis.of(from[j].at))
@@ -129,114 +116,4 @@ proof fn closing_keeps_every_shape(
 
 spec fn is_closed_up(from: Spots, to: Spots) -> Bool {
   face_alike(from, to) and every axis in Axis.all { keep_their_shape(Dancer.all, from, to, axis) }
-}
-
-proof fn two_keep_their_shape(
-  one: Dancer,
-  other: Dancer,
-  teams: [List<Dancer>],
-  index: Int,
-  pictured: Spots,
-  roomy: Spots,
-  tight: Spots,
-  ended: Spots,
-  axis: Axis,
-) {
-  require 0 <= index < teams.size, teams[index].has(one), teams[index].has(other)
-  require stay_whole(teams, pictured, roomy, axis), stay_whole(teams, roomy, tight, axis)
-  require keep_their_shape(Dancer.all, tight, ended, axis)
-  claim keeps_shape(
-    distance(pictured, axis, Int(one), Int(other)),
-    distance(ended, axis, Int(one), Int(other)),
-  )
-}
-
-proof fn breathing_keeps_the_shape(
-  group: Group,
-  teams: [List<Dancer>],
-  index: Int,
-  before: Spots,
-  pictured: Spots,
-  roomy: Spots,
-  tight: Spots,
-  ended: Spots,
-) {
-  require 0 <= index < teams.size, every one in group.moves { teams[index].has(one.dancer) }
-  require is_placed(pictured, group.moves), face_alike(pictured, roomy)
-  require is_spread_out(teams, before, pictured, roomy)
-  require is_squeezed(teams, roomy, tight), is_closed_up(tight, ended)
-  claim has_shape(ended, group)
-
-  prove every one in group.moves {
-    every other in group.moves {
-      keeps_shape(
-        distance(pictured, :x, Int(one.dancer), Int(other.dancer)),
-        distance(ended, :x, Int(one.dancer), Int(other.dancer)),
-      )
-        and keeps_shape(
-          distance(pictured, :y, Int(one.dancer), Int(other.dancer)),
-          distance(ended, :y, Int(one.dancer), Int(other.dancer)),
-        )
-    }
-  } by {
-    two_keep_their_shape(one.dancer, other.dancer, teams, index, pictured, roomy, tight, ended, :x)
-    two_keep_their_shape(one.dancer, other.dancer, teams, index, pictured, roomy, tight, ended, :y)
-  }
-}
-
-proof fn two_keep_their_order(
-  one: Dancer,
-  other: Dancer,
-  teams: [List<Dancer>],
-  pictured: Spots,
-  roomy: Spots,
-  tight: Spots,
-  ended: Spots,
-  before: Spots,
-  axis: Axis,
-) {
-  require is_loner(teams, one), pictured[Int(one)] == before[Int(one)]
-  require is_loner(teams, other), pictured[Int(other)] == before[Int(other)]
-  require loners_spread_out(teams, before, pictured, roomy, axis)
-  require loners_stay_in_order(teams, roomy, tight, axis),
-    keep_their_shape(Dancer.all, tight, ended, axis)
-  claim keeps_order(
-    distance(before, axis, Int(one), Int(other)),
-    distance(ended, axis, Int(one), Int(other)),
-  )
-}
-
-proof fn breathing_keeps_the_order(
-  one: Dancer,
-  other: Dancer,
-  teams: [List<Dancer>],
-  before: Spots,
-  pictured: Spots,
-  roomy: Spots,
-  tight: Spots,
-  ended: Spots,
-) {
-  require is_loner(teams, one), pictured[Int(one)] == before[Int(one)]
-  require is_loner(teams, other), pictured[Int(other)] == before[Int(other)]
-  require face_alike(pictured, roomy), is_spread_out(teams, before, pictured, roomy)
-  require is_squeezed(teams, roomy, tight), is_closed_up(tight, ended)
-  claim keep_order(before, ended, one, other)
-  claim if every axis in Axis.all {
-    neighbors_stay_together(teams, before, pictured, roomy, axis)
-  } {
-    stay_side_by_side(before, ended, one, other)
-  }
-
-  two_keep_their_order(one, other, teams, pictured, roomy, tight, ended, before, :x)
-  two_keep_their_order(one, other, teams, pictured, roomy, tight, ended, before, :y)
-
-  prove if every axis in Axis.all {
-    neighbors_stay_together(teams, before, pictured, roomy, axis)
-  } {
-    stay_side_by_side(before, roomy, one, other)
-  }
-
-  // Squeezing can't bring neighbors any nearer, since they'd collide.
-  prove stay_side_by_side(roomy, tight, one, other)
-  prove stay_side_by_side(tight, ended, one, other)
 }

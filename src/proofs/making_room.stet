@@ -67,14 +67,6 @@ proof fn two_narrow_lanes_stay_in_order(lanes: [Lane], flipped: [Lane], i: Int, 
   }
 }
 
-spec fn are_teams(teams: [List<Dancer>]) -> Bool {
-  every i in 0..teams.size {
-    every j in 0..i {
-      every dancer in teams[i] { not teams[j].has(dancer) }
-    }
-  }
-}
-
 spec fn are_shifted(before: Spots, after: Spots, axis: Axis, team: [Dancer], shift: Int) -> Bool {
   every dancer in team {
     axis.of(after[Int(dancer)].at) == axis.of(before[Int(dancer)].at) + shift
@@ -94,20 +86,6 @@ proof fn narrow_lanes_stay_in_order(lanes: [Lane], flipped: [Lane]) {
   } by {
     two_narrow_lanes_stay_in_order(lanes, flipped, i, j)
   }
-}
-
-spec fn stay_whole(teams: [List<Dancer>], from: Spots, to: Spots, axis: Axis) -> Bool {
-  every team in teams {
-    every one in team {
-      every other in team {
-        distance(to, axis, Int(one), Int(other)) == distance(from, axis, Int(one), Int(other))
-      }
-    }
-  }
-}
-
-spec fn is_loner(teams: [List<Dancer>], dancer: Dancer) -> Bool {
-  any team in teams { team.size == 1 and team[0] == dancer }
 }
 
 spec fn loners_spread_out(
@@ -198,20 +176,6 @@ spec fn neighbors_stay_together(
   }
 }
 
-spec fn is_placed(spots: Spots, moves: [Move]) -> Bool {
-  every one in moves { spots[Int(one.dancer)] == one.to }
-}
-
-// Tells whether the first `count` groups are placed, and dancers who are in no group stand still.
-spec fn are_placed(square: Square, spots: Spots, moving: [Group], count: Int) -> Bool {
-  (every dancer in Dancer.all {
-    is_in(dancer, moving) or spots[Int(dancer)] == square.spots[Int(dancer)]
-  })
-    and every i in 0..moving.size {
-      if i < count and are_separate(moving) { is_placed(spots, moving[i].moves) }
-    }
-}
-
 // Tells whether the first `count` teams have been pushed.
 spec fn are_pushed(
   from: Spots,
@@ -227,26 +191,6 @@ spec fn are_pushed(
       are_shifted(from, to, axis, teams[i], pushed_either_way(lanes, flipped, i))
     }
   }
-}
-
-// Tells whether there's a team for each group, and for each of the first `count` dancers who stands
-// out.
-spec fn are_teams_of(teams: [List<Dancer>], moving: [Group], count: Int) -> Bool {
-  teams.size >= moving.size
-    and (if are_separate(moving) { are_teams(teams) })
-    and (every i in 0..moving.size {
-      every one in moving[i].moves { teams[i].has(one.dancer) }
-    })
-    and (every team in teams {
-      every dancer in team { Int(dancer) < count or is_in(dancer, moving) }
-    })
-    and every dancer in Dancer.all {
-      Int(dancer) >= count or is_in(dancer, moving) or is_loner(teams, dancer)
-    }
-}
-
-spec fn face_alike(from: Spots, to: Spots) -> Bool {
-  every i in 0..8 { to[i].facing == from[i].facing }
 }
 
 spec fn is_spread_out(teams: [List<Dancer>], before: Spots, from: Spots, to: Spots) -> Bool {

@@ -14,7 +14,7 @@ spec fn loners_stay_in_order(teams: [List<Dancer>], from: Spots, to: Spots, axis
   every one in teams {
     every other in teams {
       if one.size == 1 and other.size == 1 {
-        keeps_order(
+        is_same_way_round(
           distance(from, axis, Int(one[0]), Int(other[0])),
           distance(to, axis, Int(one[0]), Int(other[0])),
         )

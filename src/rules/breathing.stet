@@ -3,12 +3,12 @@ part of breathing
 
 // Tells whether a distance between two dancers is still the same way round. Dancers who were level
 // stay level.
-spec fn keeps_order(was: Int, now: Int) -> Bool {
+spec fn is_same_way_round(was: Int, now: Int) -> Bool {
   (now > 0) == (was > 0) and (now < 0) == (was < 0)
 }
 
 // Tells whether it's unchanged, unless there was more than a step to close up.
-spec fn keeps_shape(was: Int, now: Int) -> Bool {
+spec fn is_same_but_for_gaps(was: Int, now: Int) -> Bool {
   if was >= 0 { min(was, 2) <= now <= was } else { was <= now <= max(was, -2) }
 }
 
@@ -19,18 +19,19 @@ spec fn has_shape(spots: Spots, group: Group) -> Bool {
     here = spots[Int(one.dancer)]
     here.facing == one.to.facing and every other in group.moves {
       there = spots[Int(other.dancer)]
-      keeps_shape(other.to.at.x - one.to.at.x, there.at.x - here.at.x)
-        and keeps_shape(other.to.at.y - one.to.at.y, there.at.y - here.at.y)
+      is_same_but_for_gaps(other.to.at.x - one.to.at.x, there.at.x - here.at.x)
+        and is_same_but_for_gaps(other.to.at.y - one.to.at.y, there.at.y - here.at.y)
     }
   }
 }
 
-spec fn keep_order(before: Spots, after: Spots, one: Dancer, other: Dancer) -> Bool {
-  keeps_order(
+// Tells whether neither of two dancers has passed the other or drawn level, along either axis.
+spec fn stay_in_order(before: Spots, after: Spots, one: Dancer, other: Dancer) -> Bool {
+  is_same_way_round(
     before[Int(other)].at.x - before[Int(one)].at.x,
     after[Int(other)].at.x - after[Int(one)].at.x,
   )
-    and keeps_order(
+    and is_same_way_round(
       before[Int(other)].at.y - before[Int(one)].at.y,
       after[Int(other)].at.y - after[Int(one)].at.y,
     )
