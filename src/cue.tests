@@ -33,7 +33,7 @@ test "each word for the dancers goes with each name in the example library" {
     ("centers center centres centre", Designator.centers),
     ("ends end outsides", Designator.ends),
   )
-  for line in mainstream.text.utf8_lossy().lines() {
+  for line in mainstream.text.lines() {
     for name in (line.strip_prefix("call ") else continue).split(',') {
       call = calls.find(name) else panic("the call isn't defined")
       expect understand(name, calls) == Cue { designators: [], call }

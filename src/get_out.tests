@@ -158,7 +158,7 @@ fn checked_against_the_model(edit rng: Rng, calls: Library) -> List<(Int, Int)> 
   kinds
 }
 
-fn with_misfits() -> Library { library.read("{mainstream.text.utf8_lossy()}\n{misfits}") }
+fn with_misfits() -> Library { library.read(mainstream.text_with(misfits)) }
 
 test "the get-outs agree with the model's" (seed: u32) {
   var rng = random.new(seed)

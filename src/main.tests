@@ -45,47 +45,58 @@ fn with_tool(scene: fn()) {
   scenarios.run(main, autostart: false, files: files.map(x => (x.0, x.1.bytes)), scene)
 }
 
-fn expect_report(options: Str, input: Str, exit_code: u8, report: Str) {
+// What the command is given. The sequences come from standard input.
+data Run {
+  input: Text,
+  calls: Text = mainstream.text,
+  list: Text? = none,  // the calls for --get-out
+  options: Text = "",
+}
+
+fn Run.result(self) -> CommandResult {
+  write_file("calls", @calls)
+  list = @list else return run_command("calls {@options}", input: @input)
+  write_file("list", list)
+  run_command("calls --get-out list {@options}", input: @input)
+}
+
+fn expect_report(run: Run, exit_code: u8, report: Str) {
   with_tool(() => {
-    expect run_command("calls {options}", input: input)
-      == CommandResult { exit_code, stdout: "{report}\n" }
+    expect run.result() == CommandResult { exit_code, stdout: "{report}\n" }
   })
 }
 
 test "a sequence that resolves takes one line" with scenarios {
-  expect_report("good", "", 0, "Twice (line 1): resolves\n1 sequence checked, 0 with problems")
+  run = Run { input: "", calls: definitions, options: "good" }
+  expect_report(run, 0, "Twice (line 1): resolves\n1 sequence checked, 0 with problems")
 }
 
 test "a fault comes with a diagram, and later sequences are still checked" with scenarios {
-  expect_report(
-    "",
-    "sequence A\nTrade\nHinge\nNonsense\nsequence B\nTurn Back\nsequence C\nTrade",
-    1,
-    """
-      A (line 1): stops at an impossible call
-        line 3, Hinge: impossible: no starting arrangement fits all eight dancers
+  input = "sequence A\nTrade\nHinge\nNonsense\nsequence B\nTurn Back\nsequence C\nTrade"
+  expect_report(Run { input, calls: definitions }, 1, """
+    A (line 1): stops at an impossible call
+      line 3, Hinge: impossible: no starting arrangement fits all eight dancers
 
-                B3^ G3^
-            G4<         B2>
-            B4<         G2>
-                G1v B1v
+              B3^ G3^
+          G4<         B2>
+          B4<         G2>
+              G1v B1v
 
-      B (line 5): doesn't resolve
-        at the end, the girl is on her partner's left in couples 1, 2, 3, 4
+    B (line 5): doesn't resolve
+      at the end, the girl is on her partner's left in couples 1, 2, 3, 4
 
-                G3^ B3^
-            B4<         G2>
-            G4<         B2>
-                B1v G1v
+              G3^ B3^
+          B4<         G2>
+          G4<         B2>
+              B1v G1v
 
-      C (line 7): resolves
-      3 sequences checked, 2 with problems
-      """,
-  )
+    C (line 7): resolves
+    3 sequences checked, 2 with problems
+    """)
 }
 
 test "a hand used twice running is a problem, even if the sequence resolves" with scenarios {
-  expect_report("", "sequence A\nArch\nArch", 1, """
+  expect_report(Run { input: "sequence A\nArch\nArch", calls: definitions }, 1, """
     A (line 1): resolves, but uses a hand twice running
       line 3, Arch: left hand twice running for G1, G2, G3, G4
       line 3, Arch: right hand twice running for B1, B2, B3, B4
@@ -100,7 +111,7 @@ test "a hand used twice running is a problem, even if the sequence resolves" wit
 }
 
 test "--steps draws each call that's danced" with scenarios {
-  expect_report("- --steps", "sequence\nTrade", 0, """
+  expect_report(Run { input: "sequence\nTrade", calls: definitions, options: "- --steps" }, 0, """
     Sequence 1 (line 1): resolves
       after line 2, Trade:
 
@@ -208,7 +219,7 @@ fn random_calls(edit rng: Rng, calls: Library) -> List<Text> {
 // Checks a file of random sequences, and returns the report. It asks for get-outs if there's a
 // list.
 fn checked_against_the_model(edit rng: Rng, count: Int, list: [Text] = [], limit: Int = 1) -> Text {
-  library_text = "{mainstream.text.utf8_lossy()}\n{misfits}"
+  library_text = mainstream.text_with(misfits)
   calls = library.read(library_text)
   shows_steps = rng.below(2) == 0
   var input = "", expected = "", line = 1, faulty = 0
@@ -227,12 +238,14 @@ fn checked_against_the_model(edit rng: Rng, count: Int, list: [Text] = [], limit
 
   noun = if count == 1 { "sequence" } else { "sequences" }
   expected.add("{count.with_commas()} {noun} checked, {faulty} with problems\n")
+  var run = Run { input, calls: library_text, options: if shows_steps { "--steps" } else { "" } }
+  if list.size > 0 {
+    run.list = list.join("\n")
+    run.options.add(" --within {limit}")
+  }
+
   with_tool(() => {
-    write_file("calls", library_text)
-    write_file("list", list.join("\n"))
-    var arguments: Text = if shows_steps { "calls --steps" } else { "calls" }
-    if list.size > 0 { arguments.add(" --get-out list --within {limit}") }
-    result = run_command(arguments, input: input)
+    result = run.result()
     ways = ["    either ", "    or ", "    as "]
     printed = result.stdout.lines().filter(one => not ways.any(start => one.starts_with(start)))
     expect printed == expected.lines()
@@ -348,133 +361,6 @@ test "a get-out can't send control characters to the terminal" with scenarios {
   })
 }
 
-// The calls that came with the owner's cases for get-outs. They have fewer starts than the example
-// library's, and so allow fewer get-outs.
-const get_out_calls = """
-  call Square Thru 4, Square Thru
-    from  cv dv / a^ b^
-    to    c< d> / a< b>
-    hands right then left then right then left
-  call Lead Right
-    from  cv dv / a^ b^
-    to    c< a> / d< b>
-  call Circle to a Line
-    from  av bv / c^ d^ / ev fv / g^ h^
-    to    av bv dv cv / f^ e^ g^ h^
-  call Veer Left
-    from  cv dv / a^ b^
-    to    a^ b^ cv dv
-  call Pass Thru
-    from  bv / a^
-    to    a^ / bv
-  call Allemande Left
-    from  av bv / c> . . d< / e> . . f< / g^ h^
-    to    av bv / c> . . d< / e> . . f< / g^ h^
-    boys b c f g
-    hand left
-    from  a> b< c> d< / e> f< g> h<
-    to    bv cv / a> . . d< / e> . . h< / f^ g^
-    boys a c f h
-    hand left
-    from  a< b> c< d> / e< f> g< h>
-    to    av bv / e> . . c< / f> . . d< / g^ h^
-    boys b d e g
-    hand left
-    from  av bv cv dv / e^ f^ g^ h^
-    to    cv dv / b> . . h< / a> . . g< / e^ f^
-    boys b d e g
-    hand left
-  call Slide Thru
-    from  bv / a^
-    to    a> / b>
-    boys a
-    girls b
-    from  bv / a^
-    to    a> / b<
-    boys a b
-    from  bv / a^
-    to    a< / b>
-    girls a b
-  call Trade
-    from  a^ b^
-    to    bv av
-    from  a^ . b^
-    to    bv . av
-    from  a^ . . b^
-    to    bv . . av
-    from  a^ bv
-    to    b^ av
-    mirror
-    from  a^ . bv
-    to    b^ . av
-    mirror
-    from  a^ . . bv
-    to    b^ . . av
-    mirror
-  call Partner Trade
-    from  a^ b^
-    to    bv av
-  call Bend the Line
-    from  a^ b^ c^ d^
-    to    a> d< / b> c<
-    from  a^ b^ cv dv
-    to    a> c< / b> d<
-    mirror
-  call California Twirl
-    from  a^ b^
-    to    bv av
-    boys a
-    girls b
-    hand right for a
-    hand left for b
-  call Square Thru 3
-    from  cv dv / a^ b^
-    to    d^ c^ / bv av
-    hands right then left then right
-  call Right and Left Thru
-    from  cv dv
-          a^ b^
-    to    bv av
-          d^ c^
-    hands right then left
-  call Star Thru
-    from  bv / a^
-    to    a> / b>
-    boys a
-    girls b
-    hand right for a
-    hand left for b
-  call Ladies Chain, Two Ladies Chain
-    from  cv dv / a^ b^
-    to    bv dv / a^ c^
-    boys a d
-    girls b c
-    hands none then left for a d
-    hands right then left for b c
-  call Muddle
-    from  bv / a^
-    to    a> / b>
-    boys a
-    girls b
-    from  bv / a^
-    to    a^ / bv
-  """
-
-fn expect_get_outs(
-  options: Str,
-  list: Str,
-  input: Str,
-  report: Str,
-  calls: [u8] = get_out_calls.bytes,
-) {
-  with_tool(() => {
-    write_file("calls", calls)
-    write_file("list", list)
-    expect run_command("calls --get-out list {options}", input: input)
-      == CommandResult { exit_code: 1, stdout: "{report}\n" }
-  })
-}
-
 test "only a sequence that doesn't resolve gets a get-out" with scenarios {
   list = "Veer Left\nCircle to a Line\nPass Thru\nlast: Allemande Left\n"
   input = """
@@ -488,7 +374,10 @@ test "only a sequence that doesn't resolve gets a get-out" with scenarios {
       Veer Left
       Pass Thru
     """
-  expect_get_outs("", list, input, """
+
+  // This one doesn't start from a wave.
+  calls = mainstream.text_with("call Pass Thru\nfrom bv / a^\nto a^ / bv")
+  expect_report(Run { input, calls, list }, 1, """
     Lost (line 1): doesn't resolve
       at the end, partners are together, but the couples are out of order
 
@@ -524,7 +413,7 @@ test "the first three get-outs are printed, as the list spells them" with scenar
     Slide Thru
     """
   input = "sequence Facing out\n  Heads Square Thru 4\n  Slide Thru\n  Pass Thru\n"
-  expect_get_outs("", list, input, """
+  expect_report(Run { input, list }, 1, """
     Facing out (line 1): doesn't resolve
       at the end, partners are apart in couples 1, 2, 3, 4
 
@@ -567,7 +456,20 @@ test "a get-out doesn't start with the hand that the sequence ended with" with s
       Heads Square Thru 4
       Slide Thru
     """
-  expect_get_outs("", list, input, """
+
+  // This one doesn't start from lines.
+  calls = mainstream.text_with("""
+    call Allemande Left
+      from  a> b< c> d< / e> f< g> h<
+      to    bv cv / a> . . d< / e> . . h< / f^ g^
+      boys a c f h
+      hand left
+      from  a< b> c< d> / e< f> g< h>
+      to    av bv / e> . . c< / f> . . d< / g^ h^
+      boys b d e g
+      hand left
+    """)
+  expect_report(Run { input, calls, list }, 1, """
     Left hand busy (line 1): doesn't resolve
       at the end, partners are apart in couples 1, 3
 
@@ -602,7 +504,7 @@ test "a get-out doesn't start with the hand that the sequence ended with" with s
 test "--steps doesn't draw a get-out, which any call may end if none is marked" with scenarios {
   list = "Sides Ladies Chain\nHeads Right and Left Thru\nHeads Ladies Chain\n"
   input = "sequence Chained\n  Heads Ladies Chain\n"
-  expect_get_outs("--steps", list, input, """
+  expect_report(Run { input, list, options: "--steps" }, 1, """
     Chained (line 1): doesn't resolve
       after line 2, Heads Ladies Chain:
 
@@ -628,7 +530,7 @@ test "--steps doesn't draw a get-out, which any call may end if none is marked" 
 test "a get-out that's over the limit isn't found" with scenarios {
   list = "Pass Thru\nCircle to a Line\nlast: Allemande Left\n"
   input = "sequence Too far\n  Heads Lead Right\n"
-  expect_get_outs("--within 1", list, input, """
+  expect_report(Run { input, list, options: "--within 1" }, 1, """
     Too far (line 1): doesn't resolve
       at the end, partners are together, but the couples are out of order
 
@@ -645,7 +547,16 @@ test "a sequence that used a hand twice still gets a get-out, and it has no ambi
     with scenarios {
   list = "Muddle\nSlide Thru\nlast: Allemande Left\n"
   input = "sequence Two rights\n  Heads Square Thru 4\n  Star Thru\n  Right and Left Thru\n"
-  expect_get_outs("--within 2", list, input, """
+  calls = mainstream.text_with("""
+    call Muddle
+      from  bv / a^
+      to    a> / b>
+      boys a
+      girls b
+      from  bv / a^
+      to    a^ / bv
+    """)
+  expect_report(Run { input, calls, list, options: "--within 2" }, 1, """
     Two rights (line 1): doesn't resolve
       line 3, Star Thru: left hand twice running for G1, G3
 
@@ -673,7 +584,7 @@ test "a sequence that used a hand twice still gets a get-out, and it has no ambi
 test "the limit is 8 calls unless another is given" with scenarios {
   list = "Heads Right and Left Thru\nSides Right and Left Thru\nlast: Allemande Left\n"
   input = "sequence No way home\n  Heads Ladies Chain\n"
-  expect_get_outs("", list, input, """
+  expect_report(Run { input, list }, 1, """
     No way home (line 1): doesn't resolve
       at the end, partners are apart in couples 1, 3
 
@@ -688,15 +599,6 @@ test "the limit is 8 calls unless another is given" with scenarios {
     """)
 }
 
-// The owner's cases for the new heads and sides. Their calls are the example library's.
-fn expect_example_report(options: Str, input: Str, exit_code: u8, report: Str) {
-  with_tool(() => {
-    write_file("calls", mainstream.text)
-    expect run_command("calls {options}", input: input)
-      == CommandResult { exit_code, stdout: "{report}\n" }
-  })
-}
-
 test "the new sides may open a sequence after the ladies chain 3/4" with scenarios {
   input = """
     sequence Corners
@@ -705,7 +607,7 @@ test "the new sides may open a sequence after the ladies chain 3/4" with scenari
       Flutterwheel
       Allemande Left
     """
-  expect_example_report("--steps", input, 0, """
+  expect_report(Run { input, options: "--steps" }, 0, """
     Corners (line 1): resolves
       after line 2, Four Ladies Chain 3/4:
 
@@ -751,7 +653,7 @@ test "the new heads can square thru where the original heads can't" with scenari
       Four Ladies Chain 3/4
       Heads Square Thru 4
     """
-  expect_example_report("", input, 1, """
+  expect_report(Run { input }, 1, """
     New (line 1): resolves
     Original (line 7): stops at an impossible call
       line 9, Heads Square Thru 4: impossible: no starting arrangement fits B1, G1, B3, G3
@@ -776,7 +678,7 @@ test "the new words go with any case and spacing, and with the other words" with
       New Side Girls U-Turn Back
       Heads New Heads U-Turn Back
     """
-  expect_example_report("--steps", input, 1, """
+  expect_report(Run { input, options: "--steps" }, 1, """
     From home (line 1): resolves
       after line 2, new HEADS half sashay:
 
@@ -839,7 +741,7 @@ test "the new heads are still the new heads when they face out" with scenarios {
       New Heads Pass Thru
       New Heads Separate Around One to a Line
     """
-  expect_example_report("--steps", input, 1, """
+  expect_report(Run { input, options: "--steps" }, 1, """
     Facing out (line 1): doesn't resolve
       after line 2, Four Ladies Chain 3/4:
 
@@ -883,7 +785,7 @@ test "the new words name nobody outside a squared set" with scenarios {
       Circle to a Line
       New Heads U-Turn Back
     """
-  expect_example_report("", input, 1, """
+  expect_report(Run { input }, 1, """
     Boxes (line 1): stops at an impossible call
       line 3, New Sides U-Turn Back: impossible: it names nobody in this formation
 
@@ -908,7 +810,7 @@ test "the new heads may use a hand twice running" with scenarios {
       Four Ladies Chain 3/4
       New Heads Star Thru
     """
-  expect_example_report("", input, 1, """
+  expect_report(Run { input }, 1, """
     Left, left (line 1): doesn't resolve
       line 3, New Heads Star Thru: left hand twice running for G2, G4
 
@@ -938,7 +840,7 @@ test "a misplaced \"new\" is an unknown call, and nobody is both a new head and 
     sequence Both
       New Heads New Sides Pass Thru
     """
-  expect_example_report("", input, 1, """
+  expect_report(Run { input }, 1, """
     Alone (line 1): stops at an unknown call
       line 2, New Pass Thru: not in the library
 
@@ -975,7 +877,6 @@ test "a misplaced \"new\" is an unknown call, and nobody is both a new head and 
     """)
 }
 
-// The owner's cases for good figures and hands. Their calls are the example library's.
 test "everyday figures resolve" with scenarios {
   input = """
     sequence Singing call
@@ -1011,7 +912,7 @@ test "everyday figures resolve" with scenarios {
       U-Turn Back
       Allemande Left
     """
-  expect_example_report("", input, 0, """
+  expect_report(Run { input }, 0, """
     Singing call (line 1): resolves
     Step thru (line 8): resolves
     Grand (line 16): resolves
@@ -1033,7 +934,7 @@ test "left-hand waves, and waves with the girls in the middle, stay impossible" 
       Step to a Wave
       Right and Left Grand
     """
-  expect_example_report("", input, 1, """
+  expect_report(Run { input }, 1, """
     Left-hand waves (line 1): stops at an impossible call
       line 5, Right and Left Thru: impossible: no starting arrangement fits all eight dancers
 
@@ -1068,7 +969,7 @@ test "a twirl isn't reported for the call before it, but the call after it may b
       Heads Pass Thru
       Allemande Left
     """
-  expect_example_report("", input, 1, """
+  expect_report(Run { input }, 1, """
     Twirl (line 1): resolves
     The other way round (line 6): resolves, but uses a hand twice running
       line 9, Heads Star Thru: left hand twice running for G1, G3
@@ -1085,26 +986,21 @@ test "a twirl isn't reported for the call before it, but the call after it may b
 
 test "a get-out may follow Star Thru with a twirl" with scenarios {
   list = "Heads California Twirl\nDosado\nlast: Allemande Left\n"
-  expect_get_outs(
-    "",
-    list,
-    "sequence Star\n  Heads Star Thru\n",
-    """
-      Star (line 1): doesn't resolve
-        at the end, partners are apart in couples 1, 3
+  input = "sequence Star\n  Heads Star Thru\n"
+  expect_report(Run { input, list }, 1, """
+    Star (line 1): doesn't resolve
+      at the end, partners are apart in couples 1, 3
 
-            B4> B1> G1< G2<
-            G4> G3> B3< B2<
+          B4> B1> G1< G2<
+          G4> G3> B3< B2<
 
-        get-out 1:
-          Heads California Twirl
-          Dosado
-          Allemande Left
+      get-out 1:
+        Heads California Twirl
+        Dosado
+        Allemande Left
 
-      1 sequence checked, 1 with problems
-      """,
-    calls: mainstream.text,
-  )
+    1 sequence checked, 1 with problems
+    """)
 }
 
 test "the heads separate whether or not they're named again, and the sides can't for them"
@@ -1128,7 +1024,7 @@ test "the heads separate whether or not they're named again, and the sides can't
       Heads Pass Thru
       Sides Separate Around One to a Line
     """
-  expect_example_report("", input, 1, """
+  expect_report(Run { input }, 1, """
     Separate (line 1): resolves
     Said again (line 8): resolves
     Wrong four (line 15): stops at an impossible call
@@ -1162,7 +1058,7 @@ test "stepping to a wave takes the right hand, and a Swing Thru after it takes n
       Recycle
       Allemande Left
     """
-  expect_example_report("", input, 1, """
+  expect_report(Run { input }, 1, """
     Right, right (line 1): resolves, but uses a hand twice running
       line 4, Step to a Wave: right hand twice running for B1, G1, B3, G3
 
@@ -1174,7 +1070,7 @@ test "stepping to a wave takes the right hand, and a Swing Thru after it takes n
     """)
 }
 
-// The calls that the owner added, which are drawn off center.
+// Calls that are drawn off center.
 const off_center = """
   call Fold
     from  a^ b^
@@ -1189,14 +1085,6 @@ const off_center = """
     from  a^
     to    a^ / . / .
   """
-
-fn expect_off_center_report(input: Str, report: Str) {
-  with_tool(() => {
-    write_file("calls", "{mainstream.text.utf8_lossy()}\n{off_center}")
-    expect run_command("calls", input: input)
-      == CommandResult { exit_code: 1, stdout: "{report}\n" }
-  })
-}
 
 test "facing lines back away to let the ends or the centers fold in" with scenarios {
   input = """
@@ -1215,7 +1103,7 @@ test "facing lines back away to let the ends or the centers fold in" with scenar
       Circle to a Line
       Centers Fold
     """
-  expect_off_center_report(input, """
+  expect_report(Run { input, calls: mainstream.text_with(off_center) }, 1, """
     Fold (line 1): resolves
     Ends (line 7): doesn't resolve
       at the end, partners are apart in couples 1, 2, 3, 4
@@ -1244,7 +1132,7 @@ test "pairs that fold from waves stay offset, and dancers who walk onto others c
       Heads Square Thru 4
       Heads Step Ahead
     """
-  expect_off_center_report(input, """
+  expect_report(Run { input, calls: mainstream.text_with(off_center) }, 1, """
     Offset (line 1): doesn't resolve
       at the end, partners are apart in couples 1, 2, 3, 4
 
@@ -1263,16 +1151,14 @@ test "pairs that fold from waves stay offset, and dancers who walk onto others c
 
 test "the sides back away to let the ends of a wave fold in, and the pairs stay offset"
     with scenarios {
-  expect_off_center_report(
-    "sequence Ocean\nHeads Pass the Ocean\nHead Boys Fold",
-    """
-      Ocean (line 1): doesn't resolve
-        at the end, partners are apart in couples 1, 3
+  input = "sequence Ocean\nHeads Pass the Ocean\nHead Boys Fold"
+  expect_report(Run { input, calls: mainstream.text_with(off_center) }, 1, """
+    Ocean (line 1): doesn't resolve
+      at the end, partners are apart in couples 1, 3
 
-            B4>     G1< B1< G2<
-            G4> B3> G3>     B2<
+          B4>     G1< B1< G2<
+          G4> B3> G3>     B2<
 
-      1 sequence checked, 1 with problems
-      """,
-  )
+    1 sequence checked, 1 with problems
+    """)
 }

@@ -4,17 +4,29 @@ import ./library { Library }
 import ./square { Square }
 import ./walk { Walk }
 
-pub const text: [u8] = embed "../examples/calls.txt"
+pub const text: Str = embed "../examples/calls.txt"
+
+// Returns the text of a library that has a test's own calls, and then the example calls. One whose
+// "call" line is the same as an example's takes its place.
+pub fn text_with(own: Str) -> Text {
+  var all = "{own}\n", is_replaced = false
+  for line in text.lines() {
+    if line.starts_with("call ") { is_replaced = own.lines().has(line) }
+    if not is_replaced { all.add("{line}\n") }
+  }
+
+  all
+}
 
 pub fn mainstream() -> Library {
-  library.read(text.utf8_lossy()) catch e { panic("line {e.line}: {e.message}") }
+  library.read(text) catch e { panic("line {e.line}: {e.message}") }
 }
 
 // Returns every arrangement in it, each with its call's first name.
 pub fn arrangements() -> List<(Text, Arrangement)> {
   calls = mainstream()
   var all = List<(Text, Arrangement)>()
-  for line in text.utf8_lossy().lines() {
+  for line in text.lines() {
     names = line.strip_prefix("call ") else continue
     (name, _) = names.cut(',')
     call = calls.find(name) else panic("the call isn't defined")
