@@ -1,5 +1,6 @@
 import random { Rng }
 import ./drawn { defined, drawn }
+import ./formations { eight_chain, lines, quarter_tag, right_diamonds, right_waves }
 import ./made_up
 import ./designator
 
@@ -15,32 +16,18 @@ fn expect_move(from: Str, definition: Str, to: Str) {
 const step_to_a_wave = "from cv dv / a^ b^;to a^ cv b^ dv;boys a"
 
 test "groups that grow toward each other spread out" {
-  expect_move(
-    "G4v B4v G3v B3v / B1^ G1^ B2^ G2^",
-    step_to_a_wave,
-    "B1^ G4v G1^ B4v B2^ G3v G2^ B3v",
-  )
+  expect_move(lines, step_to_a_wave, "B1^ G4v G1^ B4v B2^ G3v G2^ B3v")
 }
 
-test "space that's left empty closes up" {
-  expect_move(
-    "G4v B4v / B1^ G1^ / G3v B3v / B2^ G2^",
-    step_to_a_wave,
-    "B1^ G4v G1^ B4v / B2^ G3v G2^ B3v",
-  )
-}
+test "space that's left empty closes up" { expect_move(eight_chain, step_to_a_wave, right_waves) }
 
 test "a group that grows in the middle pushes only those who are in its way" {
   expect_move(
-    "B4v G4v / G1^ B3v G3^ B1v / G2^ B2^",
+    quarter_tag,
     "from a^ bv c^ dv;to bv dv / a^ c^",
     "B4v G4v / B3v B1v / G1^ G3^ / G2^ B2^",
   )
-  expect_move(
-    "B4v G4v / B3v B1v / G1^ G3^ / G2^ B2^",
-    step_to_a_wave,
-    "B4v G4v / G1^ B3v G3^ B1v / G2^ B2^",
-  )
+  expect_move("B4v G4v / B3v B1v / G1^ G3^ / G2^ B2^", step_to_a_wave, quarter_tag)
 }
 
 test "dancers who stand still stay level with the group beside them" {
@@ -52,11 +39,7 @@ test "dancers who stand still stay level with the group beside them" {
 }
 
 test "a formation with dancers on half steps keeps its shape" {
-  expect_move(
-    "B1> . B2> / G1^ G2v G4^ G3v / B4< . B3<",
-    "from a^;to av",
-    "B1< . B2< / G1v G2^ G4v G3^ / B4> . B3>",
-  )
+  expect_move(right_diamonds, "from a^;to av", "B1< . B2< / G1v G2^ G4v G3^ / B4> . B3>")
 }
 
 test "a dancer who stands still isn't overtaken by one who's half a step nearer the middle" {

@@ -2,34 +2,20 @@
 import random { Rng }
 import ./drawn { drawn }
 import ./floor { Point, Spot }
-import ./hands { Hand, Hands }
-import ./mainstream { called, mainstream }
-import ./square { Dancer, Square }
-import ./walk { Walk }
-
-// Walks calls that have commas between them.
-fn walked(from: Square, calls: Str) -> Walk {
-  walk.walk(from, mainstream(), calls.split(',').map(call => copy call))
+import ./formations {
+  double_pass_thru, eight_chain, home, left_two_faced, left_waves, lines, quarter_tag,
+  right_diamonds, right_two_faced, right_waves,
 }
+import ./hands { Hand, Hands }
+import ./mainstream { called, mainstream, square_after }
+import ./square { Dancer, Square }
+import ./walk
 
 // Dances calls that have commas between them, in each rotation of the square.
 fn expect_ending(from: Str, calls: Str, to: Str) {
   turns = each(0..4)
-  result = walked(drawn(from).turned(turns), calls)
-  expect result.verdict is :finished(_)
-  expect result.square_after(result.steps.size) == drawn(to).turned(turns)
+  expect square_after(calls, drawn(from).turned(turns)) == drawn(to).turned(turns)
 }
-
-const home = "G3v B3v / B4> . . G2< / G4> . . B2< / B1^ G1^"
-const lines = "G4v B4v G3v B3v / B1^ G1^ B2^ G2^"
-const eight_chain = "G4v B4v / B1^ G1^ / G3v B3v / B2^ G2^"
-const double_pass_thru = "G4v B4v / G3v B3v / B1^ G1^ / B2^ G2^"
-const quarter_tag = "B4v G4v / G1^ B3v G3^ B1v / G2^ B2^"
-const right_waves = "B1^ G4v G1^ B4v / B2^ G3v G2^ B3v"
-const left_waves = "G4v B1^ B4v G1^ / G3v B2^ B3v G2^"
-const right_diamonds = "B1> . B2> / G1^ G2v G4^ G3v / B4< . B3<"
-const right_two_faced = "B1^ G1^ G4v B4v / B2^ G2^ G3v B3v"
-const left_two_faced = "G4v B4v B1^ G1^ / G3v B3v B2^ G2^"
 
 test "Face Right turns each dancer a quarter, on the spot" {
   expect_ending(home, "Face Right", "G3< B3< / B4v . . G2^ / G4v . . B2^ / B1> G1>")
@@ -137,12 +123,6 @@ test "the arrangements that no well-known sequence checks end as they should" {
   expect_ending(from, call, to)
 }
 
-fn square_after(calls: Str) -> Square {
-  result = called(calls)
-  expect result.verdict is :finished(_)
-  result.square_after(result.steps.size)
-}
-
 // A slip in one definition shows up as a disagreement with the others.
 test "calls that mean the same end alike" {
   box = "Heads Square Thru"
@@ -192,8 +172,8 @@ const facing: List<(Text, Text)> = [
 test "stepping to a wave first changes no ending" {
   (from, who) = facing[each(0..facing.size)]
   call = from_either[each(0..from_either.size)]
-  direct = walked(drawn(from), "{who} {call}")
-  stepped = walked(drawn(from), "{who} Step to a Wave,{who} {call}")
+  direct = called("{who} {call}", drawn(from))
+  stepped = called("{who} Step to a Wave,{who} {call}", drawn(from))
   expect direct.verdict is :finished(_) and stepped.verdict is :finished(_)
   expect stepped.square_after(2) == direct.square_after(1)
 }
@@ -201,8 +181,8 @@ test "stepping to a wave first changes no ending" {
 test "stepping to a wave first hides no hand, and uses none twice" {
   (from, who) = facing[each(0..facing.size)]
   call = from_either[each(0..from_either.size)]
-  direct = walked(drawn(from), "{who} {call}")
-  stepped = walked(drawn(from), "{who} Step to a Wave,{who} {call}")
+  direct = called("{who} {call}", drawn(from))
+  stepped = called("{who} Step to a Wave,{who} {call}", drawn(from))
   for at, used in direct.steps[0].hands {
     if used.first is not none { expect stepped.steps[0].hands[at].first == used.first }
     expect stepped.steps[1].hands[at] == Hands { first: none, last: used.last }
@@ -211,7 +191,7 @@ test "stepping to a wave first hides no hand, and uses none twice" {
 
 test "of those calls, only Swing Thru starts from a left-hand wave" {
   call = from_either[each(0..from_either.size)]
-  expect (walked(drawn(left_waves), call).verdict is :finished(_)) == (call == "Swing Thru")
+  expect (called(call, drawn(left_waves)).verdict is :finished(_)) == (call == "Swing Thru")
 }
 
 // Returns the formation with any dancers on its spots, lying any way.
@@ -233,7 +213,7 @@ fn gets_home(before: Square, call: Str, girl_of: fn(Dancer) -> Dancer?) -> Bool 
     if girl_of(boy) is some(girl) and girl.part is :girl { couples.extend([boy, girl]) }
   }
 
-  result = walked(before, call)
+  result = called(call, before)
   expect (result.verdict is :finished(_)) == (couples.size == 8)
   [step] = result.steps else return false
   expect any turns in 0..4 {
@@ -273,7 +253,7 @@ test "from waves, Right and Left Grand gives each center boy the girl at his rig
     })
 
     if is_danced { danced += 1 }
-    expect walked(shuffled(edit rng, left_waves), "Right and Left Grand").verdict is :stopped(_)
+    expect called("Right and Left Grand", shuffled(edit rng, left_waves)).verdict is :stopped(_)
   }
 
   expect danced >= 10
@@ -309,7 +289,7 @@ test "a call that's drawn for all eight can be danced without naming anyone" {
       after[dancer] = role.end
     }
 
-    match walked(Square.of(before) else panic("the picture's dancers collide"), name).steps {
+    match called(name, Square.of(before) else panic("the picture's dancers collide")).steps {
       [step] => expect step.after.spots == after
       else => refused.push(name)
     }

@@ -2,11 +2,11 @@ import random { Rng }
 import ./designator { Designator }
 import ./drawn { defined, drawn }
 import ./floor { Spot }
-import ./made_up
+import ./formations { double_pass_thru, eight_chain, home, lines }
+import ./made_up { pick }
 import ./mainstream { mainstream }
 import ./model
 
-const lines = "G4v B4v G3v B3v / B1^ G1^ B2^ G2^"
 const trade = "from a^ b^;to bv av"
 
 fn tried(picture: Str, definition: Str, designators: List<Designator> = []) -> Outcome {
@@ -22,7 +22,7 @@ test "groups are chosen so that everyone dances" {
 }
 
 test "a call is impossible if it has nothing for some dancers to do" {
-  expect tried("G4v B4v / G3v B3v / B1^ G1^ / B2^ G2^", "from bv / a^;to a^ / bv")
+  expect tried(double_pass_thru, "from bv / a^;to a^ / bv")
     == :refused(:no_group([:boy_2, :girl_2, :boy_4, :girl_4]))
 }
 
@@ -31,7 +31,7 @@ test "a call is impossible if its groups can't all dance at once" {
 }
 
 test "a call is impossible if dancers walk into each other" {
-  expect tried("G3v B3v / B4> . . G2< / G4> . . B2< / B1^ G1^", "from a^;to a^ / . / .")
+  expect tried(home, "from a^;to a^ / . / .")
     == :refused(:collision(Dancer.all.map(dancer => dancer)))
 }
 
@@ -84,7 +84,6 @@ test "two dancers can't run around the same one" {
   expect tried("B1^ G1^ B2^ G2> / G4< B4v G3v B3v", run, [:boys]) == :refused(:no_split)
 }
 
-const home = "G3v B3v / B4> . . G2< / G4> . . B2< / B1^ G1^"
 const pass_thru = "from bv / a^;to a^ / bv"
 const star_thru = "from bv / a^;to a> / b>;boys a;girls b"
 
@@ -121,8 +120,7 @@ fn those_who_can(picture: Str, definition: Str) -> Outcome {
 }
 
 test "those who can dance do, and the others stand still" {
-  expect those_who_can("G4v B4v / G3v B3v / B1^ G1^ / B2^ G2^", pass_thru)
-    == ends_as("G4v B4v / B1^ G1^ / G3v B3v / B2^ G2^")
+  expect those_who_can(double_pass_thru, pass_thru) == ends_as(eight_chain)
 }
 
 test "those who can has to be somebody" {
@@ -134,39 +132,6 @@ test "those who can is ambiguous if two groups want the same dancer" {
       is :refused(:ambiguous([one], [other]))
     and one.dancers() == [:boy_1, :girl_1]
     and other.dancers() == [:girl_1, :boy_2]
-}
-
-fn pick(edit rng: Rng, choices: [Str]) -> Text { copy choices[rng.below(choices.size)] }
-
-// The dancers face only north or south, so that pictures often fit, and overlap.
-fn random_square(edit rng: Rng) -> Square {
-  var labels = Dancer.all.map(dancer => dancer.label), picture = ""
-  rng.shuffle(edit labels)
-  arrows = pick(edit rng, ["^^^^^^^^", "vvvv^^^^", "^v^v^v^v", "^^vv^^vv", "vv^^vv^^", "^vv^^vv^"])
-  layout = pick(edit rng, ["xxxx/xxxx", "xx/xx/xx/xx", "xxxxxxxx", "xx/xxxx/xx"])
-  var placed = 0
-  for mark in layout.bytes {
-    if mark == '/' {
-      picture.add("/ ")
-    } else {
-      picture.add("{labels[placed]}{Char(arrows[placed])} ")
-      placed += 1
-    }
-  }
-
-  drawn(picture)
-}
-
-fn random_definition(edit rng: Rng) -> Text {
-  var definition = ""
-  for _ in 0..1 + rng.below(3) {
-    from = pick(edit rng, ["a^ b^", "a^ bv", "av b^", "bv / a^", "a^ / b^", "a^ . b^", "a^ . . bv"])
-    to = pick(edit rng, ["bv av", "b^ av", "a> / b<", "a^ / bv", "b^ a^", "a^ . b^", "a^ b^ . ."])
-    extra = pick(edit rng, ["", "", "", "mirror", "named a", "boys a", "hand left for a"])
-    definition.add("from {from};to {to};{extra};")
-  }
-
-  definition
 }
 
 table kind_of(outcome: Outcome) -> Str {
@@ -182,8 +147,8 @@ table kind_of(outcome: Outcome) -> Str {
 test "the search agrees with trying every way" {
   var rng = random.new(1), seen = Map<Text, Int>()
   for _ in 0..2000 {
-    before = random_square(edit rng).turned(rng.below(4))
-    call = defined(random_definition(edit rng))
+    before = made_up.tidy_square(edit rng).turned(rng.below(4))
+    call = defined(made_up.definition(edit rng))
     who: [Designator; 6] = [:everyone, :everyone, :everyone, :heads, :boys, :girls]
     designators: List<Designator> = [who[rng.below(6)]]
     outcome = perform(before, :north_and_south, Cue { designators, call })

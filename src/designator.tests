@@ -1,12 +1,11 @@
 import ./drawn { drawn }
+import ./formations { lines, quarter_tag, right_diamonds }
 
 fn who(designators: [Designator], picture: Str) -> Text {
   turns = each(0..4)
   walls = HeadWalls.north_and_south.turned(turns)
   named(designators, drawn(picture).turned(turns), walls).map(dancer => dancer.label).join(" ")
 }
-
-const lines = "G4v B4v G3v B3v / B1^ G1^ B2^ G2^"
 
 test "designators narrow each other down" {
   expect who([], lines) == "B1 G1 B2 G2 B3 G3 B4 G4"
@@ -18,8 +17,8 @@ test "designators narrow each other down" {
 
 test "the centers are the box or the line in the middle" {
   expect who([:centers], lines) == "G1 B2 G3 B4"
-  expect who([:centers], "B4v G4v / G1^ B3v G3^ B1v / G2^ B2^") == "B1 G1 B3 G3"
-  expect who([:centers], "B1> . B2> / G1^ G2v G4^ G3v / B4< . B3<") == "G1 G2 G3 G4"
+  expect who([:centers], quarter_tag) == "B1 G1 B3 G3"
+  expect who([:centers], right_diamonds) == "G1 G2 G3 G4"
 }
 
 test "a tidal wave has the centers of its two waves" {

@@ -1,4 +1,5 @@
 import ./drawn { drawn }
+import ./formations { double_pass_thru, lines }
 
 // Judges the picture in each of its four rotations.
 fn judged(picture: Str) -> Ending { judge(drawn(picture).turned(each(0..4))) }
@@ -6,7 +7,7 @@ fn judged(picture: Str) -> Ending { judge(drawn(picture).turned(each(0..4))) }
 expect judge(Square.squared_set().turned(each(0..4))) == :resolved
 
 test "partners in order resolve in any formation" {
-  expect judged("G4v B4v G3v B3v / B1^ G1^ B2^ G2^") == :resolved
+  expect judged(lines) == :resolved
   expect judged("B4^ G4^ G3v B3v / B1^ G1^ G2v B2v") == :resolved
 }
 
@@ -27,7 +28,7 @@ test "couples have to go 1, 2, 3, 4 counterclockwise" {
 }
 
 test "couples who stand one behind another are in no order" {
-  expect judged("G4v B4v / G3v B3v / B1^ G1^ / B2^ G2^") == :out_of_order
+  expect judged(double_pass_thru) == :out_of_order
 }
 
 test "of all the ways to give four places to the couples, only those that count up resolve" {

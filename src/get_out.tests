@@ -80,18 +80,6 @@ test "a list that names neither has one position for a square, however it lies" 
     == Square.squared_set()
 }
 
-// Calls to go with the example library's: one that's ambiguous, and one that collides.
-const misfits = """
-  call Muddle
-    from a^ b^
-    to   bv av
-    from a^ b^
-    to   av bv
-  call Forward
-    from a^
-    to   a^ / . / .
-  """
-
 const vocabulary: List<Text> = [
   "Heads Square Thru",
   "Sides Lead Right",
@@ -158,7 +146,7 @@ fn checked_against_the_model(edit rng: Rng, calls: Library) -> List<(Int, Int)> 
   kinds
 }
 
-fn with_misfits() -> Library { library.read(mainstream.text_with(misfits)) }
+fn with_misfits() -> Library { library.read(mainstream.text_with(mainstream.misfits)) }
 
 test "the get-outs agree with the model's" (seed: u32) {
   var rng = random.new(seed)

@@ -1,6 +1,5 @@
 import ./drawn { defined, drawn }
-
-const lines = "G4v B4v G3v B3v / B1^ G1^ B2^ G2^"
+import ./formations { home, lines }
 
 // Lists the groups that fit, in each rotation of the square.
 fn found(picture: Str, definition: Str) -> Text {
@@ -26,8 +25,7 @@ test "a picture doesn't fit its mirror image" {
 
 test "a gap has to be clear" {
   expect found(lines, "from a^ . b^;to bv . av") == ""
-  expect found("G3v B3v / B4> . . G2< / G4> . . B2< / B1^ G1^", "from a> . . b<;to b< . . a>")
-    == "B1+G3 B2+G4 G1+B3 G2+B4"
+  expect found(home, "from a> . . b<;to b< . . a>") == "B1+G3 B2+G4 G1+B3 G2+B4"
 }
 
 test "the movement turns and travels with the group" {

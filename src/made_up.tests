@@ -3,11 +3,12 @@ import random { Rng }
 import ./arrangement { Arrangement, Role }
 import ./cue { Cue }
 import ./designator { Designator, HeadWalls }
-import ./stepping
+import ./drawn { drawn }
 import ./floor { Facing, Point, Spot }
 import ./hands { Hand, Hands }
 import ./library { Call }
 import ./square { Dancer, Square }
+import ./stepping
 
 // A dot is an empty spot.
 const formations: List<Text> = [
@@ -26,6 +27,8 @@ const formations: List<Text> = [
 ]
 
 fn one_in(edit rng: Rng, count: Int) -> Bool { rng.below(count) == 0 }
+
+pub fn pick(edit rng: Rng, choices: [Str]) -> Text { copy choices[rng.below(choices.size)] }
 
 fn any_facing(edit rng: Rng) -> Facing { Facing.all[rng.below(4)] }
 
@@ -161,4 +164,37 @@ pub fn cue(edit rng: Rng, square: Square, walls: HeadWalls) -> Cue {
   }
 
   Cue { designators, call: Frozen.of(Call { arrangements }), those_who_can: one_in(edit rng, 3) }
+}
+
+// The dancers face only north or south, so that pictures often fit, and overlap.
+pub fn tidy_square(edit rng: Rng) -> Square {
+  var labels = Dancer.all.map(dancer => dancer.label), picture = ""
+  rng.shuffle(edit labels)
+  arrows = pick(edit rng, ["^^^^^^^^", "vvvv^^^^", "^v^v^v^v", "^^vv^^vv", "vv^^vv^^", "^vv^^vv^"])
+  layout = pick(edit rng, ["xxxx/xxxx", "xx/xx/xx/xx", "xxxxxxxx", "xx/xxxx/xx"])
+  var placed = 0
+  for mark in layout.bytes {
+    if mark == '/' {
+      picture.add("/ ")
+    } else {
+      picture.add("{labels[placed]}{Char(arrows[placed])} ")
+      placed += 1
+    }
+  }
+
+  drawn(picture)
+}
+
+// Returns the text of a call for two dancers, as `defined` reads it. It's not drawn to fit a
+// square.
+pub fn definition(edit rng: Rng) -> Text {
+  var definition = ""
+  for _ in 0..1 + rng.below(3) {
+    from = pick(edit rng, ["a^ b^", "a^ bv", "av b^", "bv / a^", "a^ / b^", "a^ . b^", "a^ . . bv"])
+    to = pick(edit rng, ["bv av", "b^ av", "a> / b<", "a^ / bv", "b^ a^", "a^ . b^", "a^ b^ . ."])
+    extra = pick(edit rng, ["", "", "", "mirror", "named a", "boys a", "hand left for a"])
+    definition.add("from {from};to {to};{extra};")
+  }
+
+  definition
 }

@@ -18,6 +18,21 @@ pub fn text_with(own: Str) -> Text {
   all
 }
 
+// Calls to go with the example library's, for the faults that real calls seldom have.
+pub const misfits = """
+  call Forward
+    from a^
+    to   a^ / . / .
+  call Muddle
+    from a^ b^
+    to   bv av
+    from a^ b^
+    to   av bv
+  call Threes
+    from c> . . / . a^ b^
+    to   a> . . / . b^ c^
+  """
+
 pub fn mainstream() -> Library {
   library.read(text) catch e { panic("line {e.line}: {e.message}") }
 }
@@ -36,7 +51,18 @@ pub fn arrangements() -> List<(Text, Arrangement)> {
   all
 }
 
-// Walks calls that have commas between them, from a squared set.
-pub fn called(calls: Str) -> Walk {
-  walk.walk(Square.squared_set(), mainstream(), calls.split(',').map(call => copy call))
+// Walks calls that have commas between them.
+pub fn called(
+  calls: Str,
+  from: Square = Square.squared_set(),
+  known: Library = mainstream(),
+) -> Walk {
+  walk.walk(from, known, calls.split(',').map(call => copy call))
+}
+
+// The same, for calls that all have to be danced.
+pub fn square_after(calls: Str, from: Square = Square.squared_set()) -> Square {
+  result = called(calls, from)
+  expect result.verdict is :finished(_)
+  result.square_after(result.steps.size)
 }

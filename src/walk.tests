@@ -1,5 +1,6 @@
 import ./drawn { drawn }
-import ./mainstream { called, mainstream }
+import ./formations { left_waves, right_waves }
+import ./mainstream { called }
 
 const definitions = """
   call Trade
@@ -26,9 +27,7 @@ const definitions = """
     to   a> / b<
   """
 
-fn walked(calls: Str) -> Walk {
-  walk(Square.squared_set(), library.read(definitions), calls.split(',').map(call => copy call))
-}
+fn walked(calls: Str) -> Walk { called(calls, known: library.read(definitions)) }
 
 test "the ending is judged after the last call" {
   expect walked("Turn Back,Turn Back").verdict == :finished(:resolved)
@@ -89,12 +88,6 @@ test "a Turn Thru with the corner leaves everyone with the wrong partner" {
     == :finished(:apart([1, 2, 3, 4]))
 }
 
-fn square_after_calls(calls: Str) -> Square {
-  result = called(calls)
-  expect result.verdict is :finished(_)
-  result.square_after(result.steps.size)
-}
-
 test "well-known equivalents end alike" {
   (one, other) = each(
     ("Heads Square Thru 2", "Heads Star Thru,Centers Pass Thru"),
@@ -106,34 +99,34 @@ test "well-known equivalents end alike" {
     ("{to_a_zero_box},Star Thru", "{to_a_zero_box},Touch 1/4,Scoot Back,Boys Run"),
     ("{to_a_zero_box},Step to a Wave,Recycle", "{to_a_zero_box},Flutterwheel"),
   )
-  expect square_after_calls(one) == square_after_calls(other)
+  expect mainstream.square_after(one) == mainstream.square_after(other)
 }
 
 test "the magic module turns a zero box into zero lines, a quarter turn around" {
-  expect square_after_calls(
+  expect mainstream.square_after(
     "{to_a_zero_box},Swing Thru,Girls Circulate,Boys Trade,Boys Run,Bend the Line"
-  ) == square_after_calls(to_zero_lines).turned(1)
+  ) == mainstream.square_after(to_zero_lines).turned(1)
 }
 
 test "dancers who stand out stay side by side when a group beside them grows" {
-  after = square_after_calls(
+  after = mainstream.square_after(
     "Heads Star Thru,Centers Swing Thru,Head Boys Trade,Extend,Circulate,Girls Hinge,Boys Turn Thru"
   )
   expect after.spot(:girl_3).at.x - after.spot(:girl_2).at.x == 2
 }
 
 test "the sides stay together when the centers hinge between them" {
-  expect square_after_calls("Heads Star Thru,Centers Touch 1/4,Centers Hinge")
-    == square_after_calls("Heads Star Thru,Centers Step to a Wave,Centers Trade")
+  expect mainstream.square_after("Heads Star Thru,Centers Touch 1/4,Centers Hinge")
+    == mainstream.square_after("Heads Star Thru,Centers Step to a Wave,Centers Trade")
 }
 
 test "the centers close up to a box when their wave hinges between the sides" {
-  expect square_after_calls("Heads Pass the Ocean,Centers Hinge,Centers Hinge")
-    == square_after_calls("Heads Pass the Ocean,Centers Trade")
+  expect mainstream.square_after("Heads Pass the Ocean,Centers Hinge,Centers Hinge")
+    == mainstream.square_after("Heads Pass the Ocean,Centers Trade")
 }
 
 test "the points of diamonds close up when the centers recycle" {
-  expect square_after_calls("{to_a_zero_box},Swing Thru,Centers Hinge,Centers Recycle")
+  expect mainstream.square_after("{to_a_zero_box},Swing Thru,Centers Hinge,Centers Recycle")
     == drawn("G3> G2> / B3v B2v / B4^ B1^ / G4< G1<")
 }
 
@@ -155,14 +148,12 @@ test "a hand that's still held in a wave isn't used again" {
 }
 
 test "from any wave, Swing Thru and Spin the Top start with no hand, and may end with the left" {
-  right_waves = "B1^ G4v G1^ B4v / B2^ G3v G2^ B3v"
-  left_waves = "G4v B1^ B4v G1^ / G3v B2^ B3v G2^"
   (from, call, ending_left) = each(
     (right_waves, "Swing Thru", "B1 B2 B3 B4"),
     (right_waves, "Spin the Top", "B1 B2 B3 B4"),
     (left_waves, "Swing Thru", "B1 G1 B2 G2 B3 G3 B4 G4"),
   )
-  hands = walk(drawn(from), mainstream(), [call]).steps[0].hands
+  hands = called(call, drawn(from)).steps[0].hands
   for dancer in Dancer.all {
     expect hands[Int(dancer)].first is none
     expect (hands[Int(dancer)].last == :left) == ending_left.contains(dancer.label)
@@ -176,8 +167,8 @@ test "Swing Thru from facing couples still starts with the right hand" {
 
 test "the heads can hinge twice at one end of each wave, and end in waves" {
   waves = "Sides Square Thru 2,Swing Thru"
-  expect square_after_calls("{waves},Heads Hinge,Heads Hinge")
-    == square_after_calls("{waves},Heads Trade")
+  expect mainstream.square_after("{waves},Heads Hinge,Heads Hinge")
+    == mainstream.square_after("{waves},Heads Trade")
 }
 
 test "the new heads step into the middle and back out as the heads do" {

@@ -10,21 +10,6 @@ import ../model_get_out
 import ../model_report
 import ../square { Square }
 
-// Calls to go with the example library's, for the faults that real calls seldom have.
-const misfits = """
-  call Forward
-    from a^
-    to   a^ / . / .
-  call Muddle
-    from a^ b^
-    to   bv av
-    from a^ b^
-    to   av bv
-  call Threes
-    from c> . . / . a^ b^
-    to   a> . . / . b^ c^
-  """
-
 // Most of the calls can be danced, and many leave the square resolved.
 fn random_calls(edit rng: Rng, calls: Library) -> List<Text> {
   who = [
@@ -73,7 +58,7 @@ fn random_calls(edit rng: Rng, calls: Library) -> List<Text> {
 // Checks a file of random sequences, and returns the report. It asks for get-outs if there's a
 // list.
 fn checked_against_the_model(edit rng: Rng, count: Int, list: [Text] = [], limit: Int = 1) -> Text {
-  library_text = mainstream.text_with(misfits)
+  library_text = mainstream.text_with(mainstream.misfits)
   calls = library.read(library_text)
   shows_steps = rng.below(2) == 0
   var input = "", expected = "", line = 1, faulty = 0
