@@ -1,8 +1,12 @@
 import random { Rng }
-import ./drawn { defined, drawn }
-import ./formations { eight_chain, lines, quarter_tag, right_diamonds, right_waves }
-import ./made_up
 import ./designator
+import ./drawn { defined, drawn }
+import ./formations {
+  double_pass_thru, eight_chain, lines, quarter_tag, right_diamonds, right_waves,
+}
+import ./made_up
+import ./mainstream { called, mainstream, square_after, to_a_zero_box }
+import ./walk
 
 // Moves every group that fits, in each rotation of the square.
 fn expect_move(from: Str, definition: Str, to: Str) {
@@ -174,4 +178,84 @@ test "groups that keep their shape get no room, even if a dancer stays put" {
   }
 
   expect collided > 1000
+}
+
+// The rest dance real calls, and go by where callers know that those leave the square.
+
+test "dancers who stand out stay side by side when a group beside them grows" {
+  after = square_after(
+    "Heads Star Thru,Centers Swing Thru,Head Boys Trade,Extend,Circulate,Girls Hinge,Boys Turn Thru"
+  )
+  expect after.spot(:girl_3).at.x - after.spot(:girl_2).at.x == 2
+}
+
+test "the sides stay together when the centers hinge between them" {
+  expect square_after("Heads Star Thru,Centers Touch 1/4,Centers Hinge")
+    == square_after("Heads Star Thru,Centers Step to a Wave,Centers Trade")
+}
+
+test "the centers close up to a box when their wave hinges between the sides" {
+  expect square_after("Heads Pass the Ocean,Centers Hinge,Centers Hinge")
+    == square_after("Heads Pass the Ocean,Centers Trade")
+}
+
+test "the points of diamonds close up when the centers recycle" {
+  expect square_after("{to_a_zero_box},Swing Thru,Centers Hinge,Centers Recycle")
+    == drawn("G3> G2> / B3v B2v / B4^ B1^ / G4< G1<")
+}
+
+test "a diamond that's made between the sides can be danced" {
+  expect called(
+    "Heads Pass the Ocean,Head Girls Hinge,Head Girls U-Turn Back,Heads Diamond Circulate"
+  ).verdict is :finished(_)
+}
+
+test "the heads can hinge twice at one end of each wave, and end in waves" {
+  waves = "Sides Square Thru 2,Swing Thru"
+  expect square_after("{waves},Heads Hinge,Heads Hinge") == square_after("{waves},Heads Trade")
+}
+
+// Lists how many half steps the dancers stand from the middle, whichever way the square lies.
+fn floor_plan(square: Square) -> Text {
+  plans = [square, square.turned(1)].map(lying => {
+    distances = Set.of(lying.spots.map(spot => "{spot.at.x.abs()},{spot.at.y.abs()}"))
+    distances.keys().sorted().join(" ")
+  })
+
+  plans.min() else panic("there are two")
+}
+
+test "whatever the heads do between the sides, the square is in a formation that callers know" {
+  calls = mainstream()
+  var spoken = List<Text>()
+  for who in ["Heads", "Head Boys", "Head Girls"] {
+    for name in [
+      "Face Right", "Trade", "Hinge", "Turn Thru", "Veer Left", "Step to a Wave", "Pass the Ocean",
+      "Spin the Top", "Recycle", "Bend the Line", "Wheel and Deal", "Flip the Diamond",
+    ] {
+      spoken.push("{who} {name}")
+    }
+  }
+
+  var reached: List<Square> = [square_after("Heads Star Thru")], at = 0
+  var seen = Set.of(reached.map(square => square.spots)), plans = Set<Text>()
+  while at < reached.size {
+    for call in spoken {
+      result = walk.walk(reached[at], calls, [call])
+      expect result.verdict is not :stopped(:collision(_))
+      [danced] = result.steps else continue
+      if seen.add(danced.after.spots) { reached.push(danced.after) }
+      plans.add(floor_plan(danced.after))
+    }
+
+    at += 1
+  }
+
+  expect plans == Set.of([
+    floor_plan(drawn(double_pass_thru)),
+    floor_plan(drawn(quarter_tag)),
+    "0,1 0,3 1,5",  // a line, with a couple at each end
+    "0,1 1,3 2,0",  // a diamond, with a couple beside each center
+    "0,1 2,0 4,1",  // a diamond, with a couple beyond each point
+  ])
 }

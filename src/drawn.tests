@@ -1,5 +1,6 @@
 // Lets a test write a square the way that a diagram shows it.
-import ./floor { Facing, Spot }
+import ./floor { Facing, Point, Spot }
+import ./hands { Hand }
 import ./library { Call }
 import ./square { Dancer, Square }
 
@@ -18,6 +19,11 @@ pub fn drawn(picture: Str) -> Square {
   }
 
   Square.of(spots) else panic("the picture's dancers collide")
+}
+
+// Returns the place at a dancer's right or left hand.
+pub fn beside(spot: Spot, hand: Hand) -> Point {
+  spot.at.plus(Point { x: if hand is :right { 2 } else { -2 }, y: 0 }.turned(Int(spot.facing)))
 }
 
 // Reads the definition of one call, with a semicolon for each line break. It starts on line 2.

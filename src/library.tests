@@ -1,7 +1,6 @@
 import ./arrangement { Role }
 import ./floor { Spot }
 import ./hands { Hands }
-import ./mainstream { mainstream }
 
 fn arrangements_of(text: Str, name: Str) -> List<Arrangement> {
   call = read(text).find(name) else panic("the call isn't defined")
@@ -81,13 +80,6 @@ test "each mistake is reported with its line" {
     == "4: the picture has no dancer called z"
   expect complaint("call X;from a^;to av;hand left;hand right for a")
     == "5: a has already been given hands"
-}
-
-test "if an example call ends with a hand from one formation, it does from all of them" {
-  for _, call in mainstream().calls {
-    without = call.arrangements.filter(one => one.roles.all(role => role.hands.last is none))
-    expect without.size == 0 or without.size == call.arrangements.size
-  }
 }
 
 test "a second \"named\" line is a mistake, even if the first names everyone" {

@@ -51,6 +51,10 @@ pub fn arrangements() -> List<(Text, Arrangement)> {
   all
 }
 
+// Openers that callers know, from a squared set.
+pub const to_a_zero_box = "Heads Square Thru"
+pub const to_zero_lines = "Heads Lead Right,Circle to a Line"
+
 // Walks calls that have commas between them.
 pub fn called(
   calls: Str,

@@ -2,6 +2,32 @@
 // ending against something other than this program.
 import server/scenarios
 import ../main { Run, expect_report }
+import ../mainstream { called, square_after, to_a_zero_box, to_zero_lines }
+
+test "well-known sequences resolve" {
+  calls = each(
+    "{to_a_zero_box},Dosado",
+    "{to_a_zero_box},Right and Left Thru,Pass Thru,Trade By,Right and Left Thru,Pass Thru,Trade By",
+    "{to_a_zero_box},Swing Thru,Girls Circulate,Boys Trade,Boys Run,Bend the Line",
+    "{to_a_zero_box},Right and Left Thru,Pass to the Center,Centers Square Thru 3,Dosado",
+    "{to_zero_lines},Star Thru,Square Thru 3",
+    "{to_zero_lines},Touch 1/4,All 8 Circulate,Boys Run",
+    "{to_zero_lines},Pass Thru,Wheel and Deal,Centers Pass Thru,Star Thru,Pass Thru,Wheel and Deal,Centers Pass Thru,Star Thru",
+  )
+  expect called("{calls},Allemande Left,Right and Left Grand,Promenade").verdict
+    == :finished(:resolved)
+}
+
+test "a Turn Thru with the corner leaves everyone with the wrong partner" {
+  expect called("{to_zero_lines},Pass the Ocean,Swing Thru,Turn Thru,Allemande Left").verdict
+    == :finished(:apart([1, 2, 3, 4]))
+}
+
+test "the magic module turns a zero box into zero lines, a quarter turn around" {
+  expect square_after(
+    "{to_a_zero_box},Swing Thru,Girls Circulate,Boys Trade,Boys Run,Bend the Line"
+  ) == square_after(to_zero_lines).turned(1)
+}
 
 test "everyday figures resolve" with scenarios {
   input = """

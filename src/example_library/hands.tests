@@ -1,6 +1,70 @@
 // The hands that the example library's calls take, and those that they only keep hold of.
 import server/scenarios
+import ../drawn { beside, drawn }
+import ../formations { left_waves, right_waves }
 import ../main { Run, expect_report }
+import ../mainstream { called, to_a_zero_box }
+import ../square { Dancer }
+
+test "no call starts by taking the hands that two dancers already hold" {
+  var retaking = List<Text>()
+  for (name, arrangement) in mainstream.arrangements() {
+    for one in arrangement.roles {
+      for other in arrangement.roles {
+        (some(hand), some(other_hand)) = (one.hands.first, other.hands.first) else continue
+        if beside(one.start, hand) == other.start.at
+            and beside(other.start, other_hand) == one.start.at {
+          retaking.push_unique(name)
+        }
+      }
+    }
+  }
+
+  expect retaking == []
+}
+
+test "if an example call ends with a hand from one formation, it does from all of them" {
+  var ends_with_a_hand = Map<Text, Bool>()
+  for (name, arrangement) in mainstream.arrangements() {
+    has_one = arrangement.roles.any(role => role.hands.last is not none)
+    expect ends_with_a_hand.get_or_insert(name, has_one) == has_one
+  }
+}
+
+test "four ladies chain with the hands that two do" {
+  two = called("Heads Ladies Chain").steps[0].hands
+  four = called(each("Four Ladies Chain", "Four Ladies Chain 3/4")).steps[0].hands
+  for at in 0..8 { expect four[at] == two[at % 2] }
+}
+
+test "a Turn Thru ends with the right hand, even from a wave" {
+  result = called("{to_a_zero_box},Step to a Wave,Turn Thru,Centers Right and Left Thru")
+  expect result.reusing(3, :right) == [:boy_1, :girl_1, :boy_3, :girl_3]
+}
+
+test "a hand that's still held in a wave isn't used again" {
+  result =
+    called(each("{to_a_zero_box},Touch 1/4,Swing Thru", "{to_a_zero_box},Touch 1/4,Spin the Top"))
+  expect result.verdict is :finished(_) and not result.reuses_a_hand()
+}
+
+test "from any wave, Swing Thru and Spin the Top start with no hand, and may end with the left" {
+  (from, call, ending_left) = each(
+    (right_waves, "Swing Thru", "B1 B2 B3 B4"),
+    (right_waves, "Spin the Top", "B1 B2 B3 B4"),
+    (left_waves, "Swing Thru", "B1 G1 B2 G2 B3 G3 B4 G4"),
+  )
+  hands = called(call, drawn(from)).steps[0].hands
+  for dancer in Dancer.all {
+    expect hands[Int(dancer)].first is none
+    expect (hands[Int(dancer)].last == :left) == ending_left.contains(dancer.label)
+  }
+}
+
+test "Swing Thru from facing couples still starts with the right hand" {
+  result = called("{to_a_zero_box},Turn Thru,Centers Swing Thru")
+  expect result.reusing(2, :right) == [:boy_1, :girl_1, :boy_3, :girl_3]
+}
 
 test "a twirl isn't reported for the call before it, but the call after it may be" with scenarios {
   input = """

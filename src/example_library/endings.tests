@@ -1,15 +1,13 @@
 // Dances the calls of the example library. The endings come from what each call means to a dancer.
 import random { Rng }
-import ./drawn { drawn }
-import ./floor { Point, Spot }
-import ./formations {
+import ../drawn { beside, drawn }
+import ../floor { Spot }
+import ../formations {
   double_pass_thru, eight_chain, home, left_two_faced, left_waves, lines, quarter_tag,
   right_diamonds, right_two_faced, right_waves,
 }
-import ./hands { Hand, Hands }
-import ./mainstream { called, mainstream, square_after }
-import ./square { Dancer, Square }
-import ./walk
+import ../mainstream { called, square_after, to_a_zero_box }
+import ../square { Dancer, Square }
 
 // Dances calls that have commas between them, in each rotation of the square.
 fn expect_ending(from: Str, calls: Str, to: Str) {
@@ -84,12 +82,6 @@ test "Four Ladies Chain takes each girl across, and 3/4 takes her to the boy on 
   expect_ending(home, "Four Ladies Chain 3/4", "G2v B3v / B4> . . G1< / G3> . . B2< / B1^ G4^")
 }
 
-test "four ladies chain with the hands that two do" {
-  two = called("Heads Ladies Chain").steps[0].hands
-  four = called(each("Four Ladies Chain", "Four Ladies Chain 3/4")).steps[0].hands
-  for at in 0..8 { expect four[at] == two[at % 2] }
-}
-
 test "Half Sashay swaps partners without turning them" {
   expect_ending(lines, "Half Sashay", "B4v G4v B3v G3v / G1^ B1^ G2^ B2^")
 }
@@ -125,9 +117,17 @@ test "the arrangements that no well-known sequence checks end as they should" {
 
 // A slip in one definition shows up as a disagreement with the others.
 test "calls that mean the same end alike" {
-  box = "Heads Square Thru"
+  box = to_a_zero_box
   waves = "{box},Step to a Wave"
   (start, one, other) = each(
+    ("", "Heads Square Thru 2", "Heads Star Thru,Centers Pass Thru"),
+    ("", "Heads Square Thru 4", "Heads Star Thru,Centers Right and Left Thru,Centers Pass Thru"),
+    ("", "Heads Right and Left Thru", "Heads Pass Thru,Heads California Twirl"),
+    ("", "Heads Right and Left Thru", "Heads Flutterwheel,Heads Reverse Flutterwheel"),
+    ("", "Heads Right and Left Thru", "Heads Flutterwheel,Head Ladies Chain"),
+    (box, "Right and Left Thru", "Veer Left,Wheel and Deal"),
+    (box, "Star Thru", "Touch 1/4,Scoot Back,Boys Run"),
+    (box, "Step to a Wave,Recycle", "Flutterwheel"),
     (box, "Face Right,Face Right", "U-Turn Back"),
     (box, "Face Right,Face Left", "Dosado"),
     (box, "Partner Trade", "California Twirl"),
@@ -148,50 +148,8 @@ test "calls that mean the same end alike" {
     ("Heads Ladies Chain", "Sides Ladies Chain", "Heads Ladies Chain,Four Ladies Chain"),
     ("Promenade", "Four Ladies Chain 3/4,Four Ladies Chain 3/4", "Four Ladies Chain"),
   )
-  expect square_after("{start},{one}") == square_after("{start},{other}")
-}
-
-// The calls that may start either from facing couples or from a right-hand wave.
-const from_either: List<Text> = [
-  "Pass Thru",
-  "Turn Thru",
-  "Right and Left Thru",
-  "Swing Thru",
-  "Spin the Top",
-]
-
-// Formations with facing couples, and the word for those couples.
-const facing: List<(Text, Text)> = [
-  (lines, "All"),
-  (lines, "Centers"),
-  (eight_chain, "All"),
-  ("B4> G3v B3v G2< / G4> B1^ G1^ B2<", "Heads"),
-  (double_pass_thru, "Centers"),
-]
-
-test "stepping to a wave first changes no ending" {
-  (from, who) = facing[each(0..facing.size)]
-  call = from_either[each(0..from_either.size)]
-  direct = called("{who} {call}", drawn(from))
-  stepped = called("{who} Step to a Wave,{who} {call}", drawn(from))
-  expect direct.verdict is :finished(_) and stepped.verdict is :finished(_)
-  expect stepped.square_after(2) == direct.square_after(1)
-}
-
-test "stepping to a wave first hides no hand, and uses none twice" {
-  (from, who) = facing[each(0..facing.size)]
-  call = from_either[each(0..from_either.size)]
-  direct = called("{who} {call}", drawn(from))
-  stepped = called("{who} Step to a Wave,{who} {call}", drawn(from))
-  for at, used in direct.steps[0].hands {
-    if used.first is not none { expect stepped.steps[0].hands[at].first == used.first }
-    expect stepped.steps[1].hands[at] == Hands { first: none, last: used.last }
-  }
-}
-
-test "of those calls, only Swing Thru starts from a left-hand wave" {
-  call = from_either[each(0..from_either.size)]
-  expect (called(call, drawn(left_waves)).verdict is :finished(_)) == (call == "Swing Thru")
+  from = if start.is_empty() { Square.squared_set() } else { square_after(start) }
+  expect square_after(one, from) == square_after(other, from)
 }
 
 // Returns the formation with any dancers on its spots, lying any way.
@@ -238,10 +196,6 @@ test "from lines facing out, Allemande Left gives each boy the next girl counter
   expect danced >= 20
 }
 
-fn beside(spot: Spot, hand: Hand) -> Point {
-  spot.at.plus(Point { x: if hand is :right { 2 } else { -2 }, y: 0 }.turned(Int(spot.facing)))
-}
-
 test "from waves, Right and Left Grand gives each center boy the girl at his right hand" {
   var rng = random.new(1), danced = 0
   for _ in 0..1000 {
@@ -257,23 +211,6 @@ test "from waves, Right and Left Grand gives each center boy the girl at his rig
   }
 
   expect danced >= 10
-}
-
-test "no call starts by taking the hands that two dancers already hold" {
-  var retaking = List<Text>()
-  for (name, arrangement) in mainstream.arrangements() {
-    for one in arrangement.roles {
-      for other in arrangement.roles {
-        (some(hand), some(other_hand)) = (one.hands.first, other.hands.first) else continue
-        if beside(one.start, hand) == other.start.at
-            and beside(other.start, other_hand) == one.start.at {
-          retaking.push_unique(name)
-        }
-      }
-    }
-  }
-
-  expect retaking == []
 }
 
 // Such a picture already says what everyone does, so the caller has no need to.
@@ -296,49 +233,4 @@ test "a call that's drawn for all eight can be danced without naming anyone" {
   }
 
   expect refused == []
-}
-
-// Lists how many half steps the dancers stand from the middle, whichever way the square lies.
-fn floor_plan(square: Square) -> Text {
-  plans = [square, square.turned(1)].map(lying => {
-    distances = Set.of(lying.spots.map(spot => "{spot.at.x.abs()},{spot.at.y.abs()}"))
-    distances.keys().sorted().join(" ")
-  })
-
-  plans.min() else panic("there are two")
-}
-
-test "whatever the heads do between the sides, the square is in a formation that callers know" {
-  calls = mainstream()
-  var spoken = List<Text>()
-  for who in ["Heads", "Head Boys", "Head Girls"] {
-    for name in [
-      "Face Right", "Trade", "Hinge", "Turn Thru", "Veer Left", "Step to a Wave", "Pass the Ocean",
-      "Spin the Top", "Recycle", "Bend the Line", "Wheel and Deal", "Flip the Diamond",
-    ] {
-      spoken.push("{who} {name}")
-    }
-  }
-
-  var reached: List<Square> = [square_after("Heads Star Thru")], at = 0
-  var seen = Set.of(reached.map(square => square.spots)), plans = Set<Text>()
-  while at < reached.size {
-    for call in spoken {
-      result = walk.walk(reached[at], calls, [call])
-      expect result.verdict is not :stopped(:collision(_))
-      [step] = result.steps else continue
-      if seen.add(step.after.spots) { reached.push(step.after) }
-      plans.add(floor_plan(step.after))
-    }
-
-    at += 1
-  }
-
-  expect plans == Set.of([
-    floor_plan(drawn(double_pass_thru)),
-    floor_plan(drawn(quarter_tag)),
-    "0,1 0,3 1,5",  // a line, with a couple at each end
-    "0,1 1,3 2,0",  // a diamond, with a couple beside each center
-    "0,1 2,0 4,1",  // a diamond, with a couple beyond each point
-  ])
 }
