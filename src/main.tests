@@ -81,6 +81,26 @@ test "a file that can't be read or understood gives 2, and no report" with scena
   })
 }
 
+test "nothing is checked if there's a mistake further down a file" with scenarios {
+  trade = "call Trade\n  from  a^ b^\n  to    bv av\n"
+  (calls, input, message) = each(
+    (
+      "{trade}\ncall Hinge\n  from  a^ bv\n  to    a> / c<\n",
+      "sequence Fine\n  Trade\n",
+      "calls, line 7: \"from\" and \"to\" need the same dancers",
+    ),
+    (
+      "{trade}",
+      "sequence Fine\n  Trade\nsequence Empty\n  # to be written\nsequence Fine too\n  Trade\n",
+      "standard input, line 3: the sequence has no calls",
+    ),
+  )
+  with_tool(() => {
+    expect Run { input, calls }.result()
+      == CommandResult { exit_code: 2, stderr: "squarecheck: {message}\n" }
+  })
+}
+
 test "a file that isn't UTF-8 gives 2" with scenarios {
   with_tool(() => {
     latin_1: List<u8> = ['#', 0xe9]

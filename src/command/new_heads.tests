@@ -279,3 +279,41 @@ test "a misplaced \"new\" is an unknown call, and nobody is both a new head and 
     4 sequences checked, 4 with problems
     """)
 }
+
+test "a get-out names the new heads or the new sides by where the couples stand" with scenarios {
+  list = "New Heads Ladies Chain\nNew Sides Ladies Chain\n"
+  input = """
+    sequence At home
+      Heads Ladies Chain
+    sequence A quarter around
+      Heads Lead Right
+      Circle to a Line
+      Allemande Left
+      Heads Ladies Chain
+    """
+  expect_report(Run { input, list }, 1, """
+    At home (line 1): doesn't resolve
+      at the end, partners are apart in couples 1, 3
+
+              G1v B3v
+          B4>         G2<
+          G4>         B2<
+              B1^ G3^
+
+      get-out 1:
+        New Heads Ladies Chain
+
+    A quarter around (line 3): doesn't resolve
+      at the end, partners are apart in couples 1, 3
+
+              G2v B2v
+          B3>         G3<
+          G1>         B1<
+              B4^ G4^
+
+      get-out 1:
+        New Sides Ladies Chain
+
+    2 sequences checked, 2 with problems
+    """)
+}
