@@ -45,10 +45,9 @@ fn position_of(known: Repertoire, square: Square, walls: HeadWalls, used: [Hands
 // A call that can be danced from some square. `choice` is its index in `Repertoire.choices`.
 data Lead { choice: Int, hands: [Hands; 8], to: Position }
 
-fn reuses_a_hand(from: Position, lead: Lead) -> Bool {
-  any at in 0..8 {
-    from.used[at].last is not none and from.used[at].last == lead.hands[at].first
-  }
+// Tells whether nobody would use a hand twice running.
+fn Lead.can_follow(self, from: Position) -> Bool {
+  every at in 0..8 { hands.reused(from.used[at], @hands[at]) is none }
 }
 
 // Returns the calls that can be danced from the square. A last call has to resolve it, too.
@@ -114,7 +113,7 @@ fn Finder.search(edit self, from: Position, length: Limit) -> List<GetOut> {
       every earlier in leads[..at] { leads_nowhere(@known, from, earlier, length) }
     }
 
-    if reuses_a_hand(from, lead) { continue }
+    if not lead.can_follow(from) { continue }
     rests: List<GetOut> = if is_last { [[]] } else { @search(lead.to, length - 1) }
     for rest in rests {
       calls: GetOut = [@known.choices(is_last)[lead.choice]] + rest

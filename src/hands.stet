@@ -14,6 +14,14 @@ pub fn Hands.mirrored(self) -> Hands {
   Hands { first: @first.map(hand => hand.other()), last: @last.map(hand => hand.other()) }
 }
 
+// Returns the hand that's used twice running, if one call ends with it and the next starts with it.
+pub fn reused(before: Hands, next: Hands) -> Hand? {
+  if before.last == next.first { before.last } else { none }
+}
+
+expect reused(Hands { first: :right, last: :left }, Hands { first: :left }) == :left
+expect reused(Hands { first: :right, last: :left }, Hands { first: each(:right, none) }) is none
+
 // Reads words such as "right then left" or "left then none".
 pub fn read(words: [Text]) -> Hands? {
   if words.size % 2 == 0 { return none }

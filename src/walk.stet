@@ -103,10 +103,9 @@ pub fn Walk.reusing(self, index: Int, hand: Hand) -> List<Dancer> {
   claim every dancer: Dancer { result.has(dancer) == @reuses(index, dancer, hand) }
 
   if index == 0 { return [] }
-  Dancer.all.filter(dancer => {
-    @steps[index - 1].hands[Int(dancer)].last == hand
-      and @steps[index].hands[Int(dancer)].first == hand
-  })
+  before = @steps[index - 1].hands
+  next = @steps[index].hands
+  Dancer.all.filter(dancer => hands.reused(before[Int(dancer)], next[Int(dancer)]) == hand)
 }
 
 pub spec fn Walk.has_a_reuse(self) -> Bool {

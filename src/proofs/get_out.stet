@@ -143,7 +143,7 @@ proof fn one_call_at_a_time(known: Repertoire, from: Position, lead: Lead, calls
   require calls.size > 0, is_lead(known, from.square, calls[0], lead)
   claim gets_out(known, from, calls)
     == (known.choices(calls.size == 1).has(calls[0])
-      and not reuses_a_hand(from, lead)
+      and lead.can_follow(from)
       and if calls.size == 1 {
         ending.is_resolved(lead.to.square)
       } else {
@@ -157,7 +157,7 @@ proof fn one_call_at_a_time(known: Repertoire, from: Position, lead: Lead, calls
 }
 
 spec fn leads_nowhere(known: Repertoire, from: Position, lead: Lead, length: Int) -> Bool {
-  reuses_a_hand(from, lead) or (length > 1 and is_dead_end(known, lead.to, length - 1))
+  not lead.can_follow(from) or (length > 1 and is_dead_end(known, lead.to, length - 1))
 }
 
 proof fn no_lead_is_missed(known: Repertoire, from: Position, leads: [Lead], calls: [Choice]) {
