@@ -4,7 +4,7 @@ part rules/dance, proofs/dance, proofs/search
 import ./breathing
 import ./cue { Cue }
 import ./designator { HeadWalls }
-import ./floor { Facing, Turns }
+import ./floor { Turns }
 import ./groups { Group, are_separate, is_in, share_a_dancer }
 import ./hands { Hands }
 import ./square { Dancer, Spots, Square }
@@ -231,7 +231,7 @@ pub fn Outcome.turned(self, turns: Turns) -> Outcome {
 
 // Returns the dancers whom the call is for. They're picked with the square turned as in `perform`.
 fn called_on(before: Square, walls: HeadWalls, cue: Cue) -> List<Dancer> {
-  to_north = before.spot(:boy_1).facing.turns_to(:north)
+  to_north = before.turns_to_north()
   designator.named(cue.designators, before.turned(to_north), walls.turned(to_north))
 }
 
@@ -247,7 +247,6 @@ pub fn perform(before: Square, walls: HeadWalls, cue: Cue) -> Outcome {
     result.turned(to_north),
   )
 
-  facing = before.spot(:boy_1).facing
-  dance_as_it_lies(before.turned(facing.turns_to(:north)), called_on(before, walls, cue), cue)
-    .turned(Facing.north.turns_to(facing))
+  turns = before.turns_to_north()
+  dance_as_it_lies(before.turned(turns), called_on(before, walls, cue), cue).turned((4 - turns) % 4)
 }

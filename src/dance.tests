@@ -1,7 +1,7 @@
 import random { Rng }
 import ./designator { Designator }
 import ./drawn { defined, drawn }
-import ./floor { Spot }
+import ./floor { Facing, Spot }
 import ./formations { double_pass_thru, eight_chain, home, lines }
 import ./made_up { pick }
 import ./mainstream { mainstream }

@@ -30,7 +30,7 @@ data Position { square: Square, used: [Hands; 8] }
 // to face north, or else east if that's what brings them to the north and the south. That doubles
 // the positions, so it's only done for a list that needs the walls.
 fn turns_to_position(known: Repertoire, square: Square, walls: HeadWalls) -> Turns {
-  to_north = square.spot(:boy_1).facing.turns_to(:north)
+  to_north = square.turns_to_north()
   if walls.turned(to_north) is :north_and_south or not known.needs_walls() { return to_north }
   (to_north + 1) % 4
 }

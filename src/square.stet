@@ -74,6 +74,9 @@ pub fn Square.turned(self, turns: Turns) -> Square {
   Square { spots }
 }
 
+// Returns the turn of the whole square that makes boy 1 face north.
+pub fn Square.turns_to_north(self) -> Turns { @spot(:boy_1).facing.turns_to(:north) }
+
 pub proof fn turns_add_up(square: Square, first: Turns, second: Turns) {
   claim identical(square.turned(first).turned(second), square.turned((first + second) % 4))
 }

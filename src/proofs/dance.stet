@@ -15,7 +15,7 @@ proof fn turning_calls_on_the_same_dancers(
     called_on(before, walls, cue),
   )
 
-  to_north = before.turned(turns).spot(:boy_1).facing.turns_to(:north)
+  to_north = before.turned(turns).turns_to_north()
   square.turns_add_up(before, turns, to_north)
   prove walls.turned(turns).turned(to_north) == walls.turned((turns + to_north) % 4)
 }
@@ -26,17 +26,16 @@ pub proof fn turning_changes_no_call(before: Square, walls: HeadWalls, cue: Cue,
   claim perform(before.turned(turns), walls.turned(turns), cue)
     == perform(before, walls, cue).turned(turns)
 
-  facing = before.spot(:boy_1).facing
-  turned_facing = before.turned(turns).spot(:boy_1).facing
-  prove turned_facing == facing.turned(turns)
-  prove (turns + turned_facing.turns_to(:north)) % 4 == facing.turns_to(:north)
+  to_north = before.turns_to_north()
+  turned_to_north = before.turned(turns).turns_to_north()
+  prove (turns + turned_to_north) % 4 == to_north
 
   // Both calls are worked out on the very same square.
-  square.turns_add_up(before, turns, turned_facing.turns_to(:north))
+  square.turns_add_up(before, turns, turned_to_north)
   turning_calls_on_the_same_dancers(before, walls, cue, turns)
   named = called_on(before, walls, cue)
-  if dance_as_it_lies(before.turned(facing.turns_to(:north)), named, cue) is :danced(step) {
-    square.turns_add_up(step.after, Facing.north.turns_to(facing), turns)
+  if dance_as_it_lies(before.turned(to_north), named, cue) is :danced(step) {
+    square.turns_add_up(step.after, (4 - to_north) % 4, turns)
   }
 }
 
@@ -44,8 +43,7 @@ pub proof fn turning_stalls_no_call(before: Square, walls: HeadWalls, cue: Cue, 
   require perform(before, walls, cue) returns _
   claim perform(before.turned(turns), walls.turned(turns), cue) returns _
 
-  turned_facing = before.turned(turns).spot(:boy_1).facing
-  square.turns_add_up(before, turns, turned_facing.turns_to(:north))
+  square.turns_add_up(before, turns, before.turned(turns).turns_to_north())
 }
 
 pub proof fn the_walls_change_no_other_call(
@@ -58,7 +56,7 @@ pub proof fn the_walls_change_no_other_call(
   claim perform(before, other, cue) returns _
   claim perform(before, other, cue) == perform(before, walls, cue)
 
-  to_north = before.spot(:boy_1).facing.turns_to(:north)
+  to_north = before.turns_to_north()
   designator.the_walls_matter_to_no_other_words(
     cue.designators,
     before.turned(to_north),
@@ -84,9 +82,5 @@ pub proof fn the_new_heads_are_at_the_head_positions(before: Square, cue: Cue, d
     designator.is_a_new_side(dancer, before)
   }
 
-  designator.turning_keeps_the_new_heads(
-    before,
-    before.spot(:boy_1).facing.turns_to(:north),
-    dancer,
-  )
+  designator.turning_keeps_the_new_heads(before, before.turns_to_north(), dancer)
 }
