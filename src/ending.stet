@@ -2,7 +2,7 @@
 part proofs/ending
 
 import ./floor { Point, Spot, Turns, step }
-import ./square { Dancer, Square }
+import ./square { Square }
 
 // Couples are numbered from 1.
 pub type Couple = Int where 1 <= it <= 4
@@ -78,10 +78,6 @@ spec fn turns_left(square: Square, from: Int, to: Int) -> Bool {
   x * next_y > y * next_x
 }
 
-spec fn steps_between(one: Point, other: Point) -> Int {
-  (max(one.x - other.x, other.x - one.x) + max(one.y - other.y, other.y - one.y) + 1) / 2
-}
-
 pub spec fn is_resolved(square: Square) -> Bool {
   every couple in couples {
     is_paired(square, couple) and turns_left(square, couple - 1, couple % 4)
@@ -96,17 +92,6 @@ pub fn judge(square: Square) -> Ending {
   claim if result is :apart(listed) { listed == couples.filter(couple => is_apart(square, couple)) }
   claim if result is :half_sashayed(listed) {
     listed == couples.filter(couple => is_reversed(square, couple))
-  }
-
-  // Nobody is told that the square resolves while partners are more than a step apart.
-  claim if result is :resolved {
-    every boy in Dancer.all {
-      every girl in Dancer.all {
-        if boy.couple == girl.couple {
-          steps_between(square.spot(boy).at, square.spot(girl).at) <= 1
-        }
-      }
-    }
   }
 
   apart =

@@ -1,4 +1,4 @@
-// squarecheck LIBRARY [SEQUENCES] [--get-out LIST [--within N]]
+// squarecheck LIBRARY [SEQUENCES] [--steps] [--get-out LIST [--within N]]
 //
 // Exits with 0 if every sequence is faultless, 1 if any isn't, 2 if a file can't be read or
 // understood, and 3 if the report couldn't be written.

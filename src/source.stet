@@ -1,4 +1,4 @@
-// What the library's file and the sequences' file have in common.
+// What the files of the library, the sequences and the get-out list have in common.
 import unicode
 
 // Something in a file that can't be understood. Lines are numbered from 1.

@@ -32,10 +32,7 @@ fn stepped_in(spot: Spot, is_named: Bool, entry: Facing) -> Spot? {
   claim (result is not none) == is_ready(spot, is_named, entry)
   claim if result is some(inside) { is_a_step(inside, spot, is_named, entry) }
 
-  if not is_named {
-    return if reach(spot.at, entry) == (3, 1) { spot } else { none }
-  }
-
+  if not is_named { return if_at_the_side(spot, entry) }
   if not is_parallel(spot.facing, entry) or not is_facing_in_from_outside(spot) { return none }
   Spot { ..spot, at: spot.at.plus(ahead(spot.facing, step)) }
 }
