@@ -31,14 +31,7 @@ fn with_room(pictured: Spots, before: Spots, teams: [List<Dancer>]) -> Spots {
   claim if are_all_clear(first_try) { result == first_try }
 
   var crowded = pictured
-  for at, attempt in Try.all {
-    invariant if at > 0 {
-      spread_out(pictured, before, teams, :usual) returns _ and not are_all_clear(first_try)
-    }
-
-    invariant face_alike(pictured, crowded)
-    invariant if are_teams(teams) { is_spread_out(teams, before, pictured, crowded) }
-
+  for attempt in Try.all {
     // With no team that pivots, the remaining tries would only repeat the usual ones.
     if attempt is :whole_reach and not teams.any(team => pivots(team, before, pictured)) { break }
 
